@@ -1,0 +1,25 @@
+// A game level: what's at each place, and what makes a sound.
+import ./grid { Cell }
+
+// A sound loses one unit of volume with each step that it travels.
+pub type Volume = Int where it >= 1
+pub type Muffling = Int where it >= 0
+
+pub data Sound { name: Text, volume: Volume }
+
+pub type Terrain =
+  | wall
+  | floor(texture: Text)
+  | open_door
+  | closed_door(Muffling)
+  // A fountain or a railing stops the walker, but sound passes over it.
+  | fixture(Sound)
+
+pub data Tile { symbol: Char, terrain: Terrain }
+
+// Any place that has no tile counts as a wall.
+pub data Level { tiles: Map<Cell, Tile>, start: Cell }
+
+pub fn Level.can_stand_at(self, cell: Cell) -> Bool {
+  @tiles.get(cell) is some(tile) and tile.terrain is :floor(_) | :open_door | :closed_door(_)
+}

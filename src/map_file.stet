@@ -1,0 +1,136 @@
+// Reads a map file, whose format is in README.md.
+import unicode
+import ./grid { Cell }
+import ./level { Level, Muffling, Sound, Terrain, Tile, Volume }
+
+// `line` counts from 1, and is none if the file as a whole is at fault.
+pub data MapError { line: Int?, message: Text }
+
+pub MapError is Shown {
+  fn text(self) -> Text {
+    if @line is some(line) { "line {line}: {@message}" } else { @message }
+  }
+}
+
+type Mistake { message: Text }
+
+// What the lines say, before they're checked against each other. Each Int is a line's number.
+type Draft {
+  legend: Map<Char, Terrain> = Map(),
+  rows: List<(Int, Text)> = [],
+  start: (Int, Cell)? = none,
+}
+
+pub fn parse(text: Str) -> Level {
+  var draft = Draft {}
+  for index, line in text.trim_prefix("\u{feff}").lines() {
+    draft.read_line(index + 1, line) catch mistake {
+      fail MapError { line: index + 1, message: mistake.message }
+    }
+  }
+
+  var level = Level { tiles: draft.tiles(), start: Cell { column: 1, row: 1 } }
+  level.start = draft.find_start(level)
+  level
+}
+
+fn Draft.read_line(edit self, number: Int, line: Str) {
+  if line.trim().strip_prefix("|") is some(row) { return @rows.push((number, row)) }
+  if line.is_blank() or line.trim().starts_with("#") { return }
+
+  words = line.words().list()
+  match words {
+    ["floor", symbol, _, ..] => @define(symbol, :floor(parse_name(words[2..])))
+    ["sound", symbol, volume, _, ..] => @define(symbol, :fixture(parse_sound(volume, words[3..])))
+    ["door", symbol, "open"] => @define(symbol, :open_door)
+    ["door", symbol, "closed", amount] => @define(symbol, :closed_door(parse_muffling(amount)))
+    ["start", place] => {
+      if @start is not none { fail Mistake { message: "there's already a start" } }
+      @start = (number, parse_cell(place))
+    }
+    else => fail Mistake { message: "expected {usage(words[0])}" }
+  }
+}
+
+table usage(keyword: Str) -> Str {
+  "floor" => "floor SYMBOL TEXTURE"
+  "sound" => "sound SYMBOL VOLUME NAME"
+  "door"  => "door SYMBOL open, or door SYMBOL closed AMOUNT"
+  "start" => "start COLUMN,ROW"
+  else    => "floor, sound, door, start or a row that begins with |"
+}
+
+fn Draft.define(edit self, word: Str, take terrain: Terrain) {
+  [symbol] = word.char_list() else fail Mistake { message: "a symbol is one character" }
+  if symbol.is_unsafe_to_print() or unicode.char_width(symbol) != 1 {
+    fail Mistake { message: "a symbol has to be one column wide" }
+  }
+
+  if symbol == '#' or @legend.has(symbol) { fail Mistake { message: "{symbol} is already in use" } }
+  @legend[symbol] = terrain
+}
+
+// A name that differs from another in a way that can't be seen would hide a look-alike. So spacing
+// and accents are put in one form, and control characters are refused.
+fn parse_name(words: [Str]) -> Text {
+  name = unicode.words(words.join(" ")).join(" ")
+  if name.is_empty() or name.char_list().any(char => char.is_unsafe_to_print()) {
+    fail Mistake { message: "that name can't be printed" }
+  }
+
+  unicode.nfc(name)
+}
+
+fn parse_sound(volume: Str, name: [Str]) -> Sound {
+  if volume.to_int() is some(number) and Volume.of(number) is some(valid) {
+    return Sound { name: parse_name(name), volume: valid }
+  }
+
+  fail Mistake { message: "a volume is a whole number, 1 or more" }
+}
+
+fn parse_muffling(word: Str) -> Muffling {
+  if word.to_int() is some(number) and Muffling.of(number) is some(amount) { return amount }
+  fail Mistake { message: "a door's amount is a whole number, 0 or more" }
+}
+
+fn parse_cell(word: Str) -> Cell {
+  [some(column), some(row)] = word.split(',').map(part => Size.of(try part.to_int()))
+    else fail Mistake { message: "a place is COLUMN,ROW, such as 12,3" }
+
+  Cell { column, row }
+}
+
+fn Draft.tiles(self) -> Map<Cell, Tile> {
+  var tiles = Map<Cell, Tile>()
+  for row, (line, symbols) in @rows {
+    for column, symbol in symbols.char_list() {
+      if symbol == ' ' { continue }
+      terrain: Terrain = if symbol == '#' {
+        :wall
+      } else {
+        @legend.get(symbol) else fail MapError {
+          line,
+          message: "no floor, sound or door has the symbol {symbol}, in column {column + 1}",
+        }
+      }
+
+      tiles[Cell { column: column + 1, row: row + 1 }] = Tile { symbol, terrain }
+    }
+  }
+
+  tiles
+}
+
+fn Draft.find_start(self, level: Level) -> Cell {
+  if @start is some((line, cell)) {
+    if level.can_stand_at(cell) { return cell }
+    fail MapError { line, message: "there's nowhere to stand at {cell}" }
+  }
+
+  for cell, _ in level.tiles {
+    if level.can_stand_at(cell) { return cell }
+  }
+
+  fail MapError { line: none, message: "the map has nowhere to stand" }
+}

@@ -1,0 +1,57 @@
+const legend = "floor . wet  gravel\nsound F 9 a fountain\ndoor + closed 4\ndoor / open\n"
+
+fn terrain_at(level: Level, column: Size, row: Size) -> Terrain? {
+  level.tiles.get(Cell { column, row })?.terrain
+}
+
+fn complaint(text: Str) -> Text {
+  _ = parse(text) catch e { return e.text() }
+  "none"
+}
+
+test "each symbol becomes its terrain" {
+  level = parse("# A comment\n\n{legend}|#.F\n| +/\n")
+  expect terrain_at(level, 1, 1) == :wall and terrain_at(level, 2, 1) == :floor("wet gravel")
+  expect terrain_at(level, 3, 1) == :fixture(Sound { name: "a fountain", volume: 9 })
+  expect terrain_at(level, 1, 2) is none
+  expect terrain_at(level, 2, 2) == :closed_door(4) and terrain_at(level, 3, 2) == :open_door
+}
+
+test "the walk starts where the file says, or else at the first place to stand" {
+  expect parse("{legend}|#F.\n|...\nstart 2,2").start == Cell { column: 2, row: 2 }
+  expect parse("{legend}|#F.\n|...").start == Cell { column: 3, row: 1 }
+}
+
+test "the legend can follow the rows, in a file from Windows" {
+  expect terrain_at(parse("\u{feff}|é\r\nfloor é moss\r\n"), 1, 1) == :floor("moss")
+}
+
+test "names that look the same are the same" {
+  level = parse("floor a caf\u{e9} tiles\nfloor b cafe\u{301}\u{a0}tiles\n|ab")
+  expect terrain_at(level, 1, 1) == terrain_at(level, 2, 1)
+}
+
+test "a mistake is reported with its line" {
+  expect complaint("") == "the map has nowhere to stand"
+  expect complaint("\nfloor .") == "line 2: expected floor SYMBOL TEXTURE"
+  expect complaint("flor . moss").starts_with("line 1: expected floor, sound")
+  expect complaint("floor .. moss") == "line 1: a symbol is one character"
+  expect complaint("floor 水 moss") == "line 1: a symbol has to be one column wide"
+  expect complaint("floor # moss") == "line 1: # is already in use"
+  expect complaint("{legend}floor F moss") == "line 5: F is already in use"
+  expect complaint("floor . a\x1b[2J") == "line 1: that name can't be printed"
+  expect complaint("sound F {each("0", "loud", "99999999999999999999")} bell")
+    == "line 1: a volume is a whole number, 1 or more"
+  expect complaint("door + closed -1") == "line 1: a door's amount is a whole number, 0 or more"
+  expect complaint("start {each("1", "1,x", "-1,1", "1,1,1")}")
+    == "line 1: a place is COLUMN,ROW, such as 12,3"
+  expect complaint("start 1,1\nstart 1,1") == "line 2: there's already a start"
+  expect complaint("{legend}|.F\nstart 2,1") == "line 6: there's nowhere to stand at 2,1"
+  expect complaint("{legend}|..x")
+    == "line 5: no floor, sound or door has the symbol x, in column 3"
+}
+
+test "any text is refused, or has a start to stand on" (before: Text, after: Text) {
+  level = parse("{before}\n{legend}|.+\n{after}") catch _ { return }
+  expect level.can_stand_at(level.start)
+}
