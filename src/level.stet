@@ -23,3 +23,15 @@ pub data Level { tiles: Map<Cell, Tile>, start: Cell }
 pub fn Level.can_stand_at(self, cell: Cell) -> Bool {
   @tiles.get(cell) is some(tile) and tile.terrain is :floor(_) | :open_door | :closed_door(_)
 }
+
+// Returns each sound's name, with the places that it comes from and its volume there.
+pub fn Level.sources(self) -> Map<Text, Map<Cell, Volume>> {
+  var sources = Map<Text, Map<Cell, Volume>>()
+  for cell, tile in @tiles {
+    if tile.terrain is :fixture(sound) {
+      sources.get_or_insert(sound.name, Map())[cell] = sound.volume
+    }
+  }
+
+  sources
+}

@@ -1,0 +1,78 @@
+// Small generated levels, and a slow, plain model of the rules that shares no code with the
+// program.
+
+pub table Piece | symbol: Str | sound: Str | volume: Int | muffling: Int {
+  stone         | "."         | ""         | 0           | 0
+  more_stone    | ":"         | ""         | 0           | 0
+  gravel        | ","         | ""         | 0           | 0
+  wall          | "#"         | ""         | 0           | 0
+  open_door     | "/"         | ""         | 0           | 0
+  thin_door     | "+"         | ""         | 0           | 1
+  thick_door    | "="         | ""         | 0           | 4
+  fountain      | "F"         | "fountain" | 10          | 0
+  low_fountain  | "f"         | "fountain" | 5           | 0
+  railing       | "R"         | "railing"  | 3           | 0
+}
+
+pub const legend = """
+  floor . stone
+  floor : stone
+  floor , gravel
+  door / open
+  door + closed 1
+  door = closed 4
+  sound F 10 fountain
+  sound f 5 fountain
+  sound R 3 railing
+
+  """
+
+// A column and a row.
+pub type Place = (Int, Int)
+pub type Column = Int where 1 <= it <= 6
+pub type Row = Int where 1 <= it <= 4
+
+// A stone floor with some pieces on it. Its corner at 1,1 is always stone.
+pub data World { pieces: List<(Column, Row, Piece)> }
+
+pub const compass: List<(Text, Int, Int)> = [
+  ("north", 0, -1),
+  ("east", 1, 0),
+  ("south", 0, 1),
+  ("west", -1, 0),
+]
+
+pub fn places() -> List<Place> { List.filled_by(24, i => (i % 6 + 1, i / 6 + 1)) }
+
+pub fn World.at(self, place: Place) -> Piece {
+  if not (1 <= place.0 <= 6 and 1 <= place.1 <= 4) { return :wall }
+  if place == (1, 1) { return :stone }
+  found = @pieces.last_where(piece => piece.0 == place.0 and piece.1 == place.1) else return :stone
+  found.2
+}
+
+pub fn World.file(self) -> Text {
+  var text = "{legend}"
+  for place in places() {
+    if place.0 == 1 { text.add("\n|") }
+    text.add(@at(place).symbol)
+  }
+
+  text
+}
+
+// Tries every route from the place to a source. Returns 0 if the sound can't be heard.
+pub fn World.volume(self, sound: Str, place: Place) -> Int { @loudest_route(sound, [place], 0) }
+
+fn World.loudest_route(self, sound: Str, route: [Place], loss: Int) -> Int {
+  end = route[route.size - 1]
+  if @at(end) == :wall or loss >= 10 { return 0 }
+  var best = if @at(end).sound == sound { max(@at(end).volume - loss, 0) } else { 0 }
+  for (_, east, south) in compass {
+    next = (end.0 + east, end.1 + south)
+    if route.has(next) { continue }
+    best = max(best, @loudest_route(sound, route + [next], loss + 1 + @at(next).muffling))
+  }
+
+  best
+}
