@@ -1,5 +1,5 @@
 // A game level: what's at each place, and what makes a sound.
-import ./grid { Cell }
+import ./grid { Cell, Direction }
 
 // A sound loses one unit of volume with each step that it travels.
 pub type Volume = Int where it >= 1
@@ -22,6 +22,11 @@ pub data Level { tiles: Map<Cell, Tile>, start: Cell }
 
 pub fn Level.can_stand_at(self, cell: Cell) -> Bool {
   @tiles.get(cell) is some(tile) and tile.terrain is :floor(_) | :open_door | :closed_door(_)
+}
+
+pub fn Level.terrain_beside(self, cell: Cell, direction: Direction) -> Terrain {
+  next = cell.next(direction) else return :wall
+  @tiles.get(next)?.terrain else :wall
 }
 
 // Returns each sound's name, with the places that it comes from and its volume there.

@@ -76,3 +76,39 @@ fn World.loudest_route(self, sound: Str, route: [Place], loss: Int) -> Int {
 
   best
 }
+
+pub fn World.can_stand(self, place: Place) -> Bool {
+  @at(place) != :wall and @at(place).sound == ""
+}
+
+// What a player is told at a place, as facts and not as sentences.
+pub fn World.impressions(self, place: Place) -> List<Text> {
+  var facts: List<Text> = [feel(@at(place), "underfoot")]
+  for (name, east, south) in compass {
+    facts.push("{feel(@at((place.0 + east, place.1 + south)), "beside")} {name}")
+  }
+
+  for sound in ["fountain", "railing"] {
+    volume = @volume(sound, place)
+    if volume == 0 { continue }
+    facts.push("{sound} {min(volume / 4, 2)}")
+    for (name, east, south) in compass {
+      next = (place.0 + east, place.1 + south)
+      if @volume(sound, next) - 1 - @at(next).muffling == volume { facts.push("{sound} {name}") }
+    }
+  }
+
+  facts
+}
+
+table feel(piece: Piece, location: Str) -> Str {
+  :stone or :more_stone            | "underfoot" => "stone"
+  :gravel                          | "underfoot" => "gravel"
+  _                                | "underfoot" => "threshold"
+  :stone or :more_stone or :gravel | _           => "nothing"
+  :wall                            | _           => "wall"
+  :open_door                       | _           => "open door"
+  :thin_door or :thick_door        | _           => "closed door"
+  :fountain or :low_fountain       | _           => "fountain"
+  :railing                         | _           => "railing"
+}
