@@ -112,3 +112,16 @@ table feel(piece: Piece, location: Str) -> Str {
   :fountain or :low_fountain       | _           => "fountain"
   :railing                         | _           => "railing"
 }
+
+// Returns where the moves end, and what's noticed on the way, including any bumps.
+pub fn World.experience(self, start: Place, moves: [Text]) -> (Place, List<List<Text>>) {
+  var place = start, noticed: List<List<Text>> = [@impressions(start)]
+  for move in moves {
+    (_, east, south) = compass.first_where(point => point.0 == move) else panic("no such move")
+    next = (place.0 + east, place.1 + south)
+    if @can_stand(next) { place = next }
+    noticed.push(if place == next { @impressions(place) } else { ["bump"] })
+  }
+
+  (place, noticed)
+}

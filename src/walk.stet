@@ -1,0 +1,103 @@
+// A walk through a level, and the places that a player who took it might be in.
+import ./grid { Cell, Direction, opposite }
+
+// The description of each place where the walker can stand.
+pub type Descriptions = Frozen<Map<Cell, Text>>
+
+// A walk's first step is its start, and is the only one without a direction.
+pub data Step { direction: Direction?, cell: Cell, description: Text, candidate_count: Size }
+
+pub type Walk {
+  pub readonly descriptions: Descriptions,
+  pub readonly steps: List<Step>,
+  pub readonly candidates: Frozen<Set<Cell>>,
+} where steps.size > 0
+  // The true position is always among the candidates.
+  claim @candidates.has(@steps[@steps.size - 1].cell)
+  // The candidates are all the places that fit the whole walk, and no others.
+  claim every cell: Cell {
+    @candidates.has(cell) == fits(@descriptions.value, @steps, cell)
+  }
+
+// Whether someone who made these moves and ended at `cell` would have been told the same words all
+// the way. It doesn't look at where the walker really was.
+spec fn fits(descriptions: Map<Cell, Text>, steps: [Step], cell: Cell) -> Bool {
+  last = steps.last() else return true
+  if descriptions.get(cell) != last.description { return false }
+  direction = last.direction else return true
+  cell.next(opposite(direction)) is some(previous)
+    and fits(descriptions, steps[..steps.size - 1], previous)
+}
+
+pub fn Walk.new(descriptions: Descriptions, start: Cell) -> Walk {
+  require descriptions.has(start)
+  claim result.steps.size == 1 and result.last().cell == start and result.last().direction is none
+  claim result.last().description == descriptions.value[start]
+
+  description = descriptions.value[start]
+  var candidates = Set<Cell>()
+  for cell, words in descriptions.value {
+    if words == description { candidates.add(cell) }
+  }
+
+  first = Step { direction: none, cell: start, description, candidate_count: candidates.size }
+  Walk { descriptions, steps: [first], candidates: Frozen.of(candidates) }
+}
+
+pub fn Walk.last(self) -> read Step { @steps[@steps.size - 1] }
+
+// Returns false if the way is blocked. A bump isn't a step, and rules nothing out, since the last
+// description already said which ways are blocked.
+pub fn Walk.go(edit self, direction: Direction) -> Bool {
+  claim result == (old @last().cell.next(direction) is some(cell) and @descriptions.has(cell))
+  claim if not result { identical(self, old self) }
+  claim if result {
+    @steps == old @steps + [@last()]
+      and @last().direction == direction
+      and @last().cell == old @last().cell.next(direction)
+      and @last().description == @descriptions.get(@last().cell)
+      and @last().candidate_count == @candidates.size
+  }
+
+  cell = @last().cell.next(direction) else return false
+  description = @descriptions.get(cell) else return false
+  candidates = advance(@descriptions.value, @candidates.value, direction, description)
+  @steps.push(Step { direction, cell, description, candidate_count: candidates.size })
+  @candidates = Frozen.of(candidates)
+  true
+}
+
+// Moves each candidate, and keeps those that arrive somewhere with this description.
+fn advance(
+  descriptions: Map<Cell, Text>,
+  candidates: Set<Cell>,
+  direction: Direction,
+  description: Str,
+) -> Set<Cell> {
+  claim every cell: Cell {
+    result.has(cell)
+      == (descriptions.get(cell) == description
+        and cell.next(opposite(direction)) is some(previous)
+        and candidates.has(previous))
+  }
+
+  var arrivals = Set<Cell>()
+  for candidate in candidates {
+    invariant every cell: Cell {
+      arrivals.has(cell)
+        == (descriptions.get(cell) == description
+          and cell.next(opposite(direction)) is some(previous)
+          and candidates.has(previous)
+          and not _rest.has(previous))
+    }
+
+    if candidate.next(direction) is some(next) and descriptions.get(next) == description {
+      arrivals.add(next)
+    }
+  }
+
+  arrivals
+}
+
+// Returns how many steps it took until just one candidate was left, if that has happened.
+pub fn Walk.steps_until_sure(self) -> Size? { @steps.find_where(step => step.candidate_count == 1) }

@@ -1,0 +1,55 @@
+import ./describe
+import ./map_file
+import ./model { World }
+
+fn start_at(file: Str, column: Size, row: Size) -> Walk {
+  Walk.new(Frozen.of(describe.all_places(map_file.parse(file))), Cell { column, row })
+}
+
+test "the candidates narrow along a corridor" {
+  var walk = start_at("{model.legend}|.....,.", 2, 1)
+  expect walk.candidates.keys().map(cell => cell.column) == [2, 3, 4, 5]
+  for _ in 0..4 { expect walk.go(:east) }
+  expect walk.steps.map(step => step.candidate_count) == [4, 3, 2, 1, 1]
+  expect walk.steps_until_sure() == 3
+}
+
+test "a bump changes nothing" {
+  var walk = start_at("{model.legend}|....R", 4, 1)
+  expect not walk.go(each(Direction.north, :east)) and walk.steps.size == 1
+}
+
+test "a closed door can be walked through" {
+  var walk = start_at("{model.legend}|.=.", 1, 1)
+  expect walk.go(:east) and walk.go(:east) and walk.last().cell == Cell { column: 3, row: 1 }
+}
+
+test "descriptions that differ by one letter aren't alike" {
+  walk = start_at("floor a moss\nfloor b moss\nfloor c Moss\n|a#b#c", 1, 1)
+  expect walk.candidates.keys().map(cell => cell.column) == [1, 3]
+  expect walk.steps_until_sure() is none
+}
+
+test "the candidates match trying the same keys from every start" (
+  world: World,
+  start: u8,
+  keys: List<Direction>,
+) {
+  moves = keys.first_items(8)
+  starts = model.places().filter(place => world.can_stand(place))
+  (column, row) = starts[start % starts.size]
+  var walk = start_at(world.file(), column, row)
+  for move in moves { _ = walk.go(move) }
+
+  names: List<Text> = moves.map(move => "{move.name}")
+  (end, noticed) = world.experience((column, row), names)
+  expect walk.last().cell == Cell { column: end.0, row: end.1 }
+
+  var expected = Set<Cell>()
+  for other in starts {
+    (other_end, other_noticed) = world.experience(other, names)
+    if other_noticed == noticed { expected.add(Cell { column: other_end.0, row: other_end.1 }) }
+  }
+
+  expect walk.candidates.value == expected
+}
