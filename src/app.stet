@@ -4,9 +4,12 @@ import ./grid { Direction }
 import ./level { Level }
 import ./walk { Walk }
 
+pub type MapMode = hidden | candidates
+
 pub type App {
   pub readonly level: Frozen<Level>,
   pub readonly walk: Walk,
+  pub readonly map_mode: MapMode = :hidden,
   // A message about the last key, or nothing.
   pub notice: Text = "",
 }
@@ -18,6 +21,11 @@ pub fn App.new(take level: Level) -> App {
 
 pub fn App.go(edit self, direction: Direction) {
   if not @walk.go(direction) { @notice = "Bump. The way {direction.name} is blocked." }
+}
+
+// Shows that map, or hides it if it's the one that's showing.
+pub fn App.toggle_map(edit self, mode: MapMode) {
+  @map_mode = if @map_mode == mode { :hidden } else { mode }
 }
 
 // Forgets the walk, and starts another where it ended.

@@ -18,7 +18,7 @@ pub type Terrain =
 pub data Tile { symbol: Char, terrain: Terrain }
 
 // Any place that has no tile counts as a wall.
-pub data Level { tiles: Map<Cell, Tile>, start: Cell }
+pub data Level { tiles: Map<Cell, Tile>, columns: Size, rows: Size, start: Cell }
 
 pub fn Level.can_stand_at(self, cell: Cell) -> Bool {
   @tiles.get(cell) is some(tile) and tile.terrain is :floor(_) | :open_door | :closed_door(_)

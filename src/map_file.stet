@@ -29,7 +29,13 @@ pub fn parse(text: Str) -> Level {
     }
   }
 
-  var level = Level { tiles: draft.tiles(), start: Cell { column: 1, row: 1 } }
+  var level = Level {
+    tiles: draft.tiles(),
+    columns: draft.rows.map(row => row.1.char_count()).max() else 0,
+    rows: draft.rows.size,
+    start: Cell { column: 1, row: 1 },
+  }
+
   level.start = draft.find_start(level)
   level
 }

@@ -3,7 +3,11 @@ import extra/term_ui as ui
 import extra/tui { Key, Style }
 import ./app { App }
 import ./grid { Direction }
+import ./map_view
 import ./walk { Step, Walk }
+
+// The map leaves room for its own border and for the last step or two of the log.
+const rows_beside_map = 8
 
 table arrow_key(direction: Direction) -> Key {
   :north => :up
@@ -19,7 +23,16 @@ pub fn show(edit app: App) {
     false
   })
 
-  ui.panel("Walk", height: :fill, padding: (1, 0), () => walk_log(app.walk))
+  ui.with_size((_, rows) => {
+    map_rows = max(rows - rows_beside_map, 3)
+    match app.map_mode {
+      :hidden => {}
+      :candidates => map_view.show_candidates(app.level.value, app.walk, map_rows)
+    }
+
+    ui.panel("Walk", height: :fill, padding: (1, 0), () => walk_log(app.walk))
+  })
+
   summary(app)
   ui.label(app.notice, style: Style { color: :cyan, bold: true })
   handle_keys(edit app)
@@ -31,6 +44,7 @@ fn handle_keys(edit app: App) {
     if ui.is_pressed(arrow_key(direction)) { app.go(direction) }
   }
 
+  if ui.is_pressed(:char('m'), help: "map") { app.toggle_map(:candidates) }
   if ui.is_pressed(:char('n'), help: "new walk") { app.start_here() }
   if ui.is_pressed(:char('d'), help: "drop me") {
     app.drop_at(Random.below(app.walk.descriptions.size))

@@ -48,6 +48,21 @@ test "with the map hidden, two walks that sound alike look the same" {
   }
 }
 
+test "m shows the walker among the candidates, and hides them again" {
+  var rig = Rig.new(cloister)
+  expect not rig.press("").contains("▒")
+  expect rig.press("m").contains("▒▒. . ? @ ? . ? ? ? . ? ? ? . ? . . . . + , ")
+  expect rig.press(east).contains("▒▒. . . ? @ . . ? ? . . ? ? . . . . . . + , ")
+  expect rig.press("").contains("you at 6,6")
+  expect not rig.press("m").contains("▒")
+}
+
+test "a map that's larger than the screen scrolls to the walker" {
+  (column, row) = (each(1, 50, 100), each(1, 30, 60))
+  var rig = Rig.new("floor . moss\nstart {column},{row}" + "\n|{".".repeat(100)}".repeat(60))
+  expect rig.press("m").count("@") == 2  // The other is in the title.
+}
+
 test "any keys can be pressed, on a screen of any size" (choices: List<u8>, columns: u8, rows: u8) {
   var rig = Rig.new(cloister)
   rig.session.resize((Int(columns), Int(rows)))

@@ -1,0 +1,50 @@
+// Draws the level, once the designer has asked to see it.
+import extra/term_ui as ui
+import extra/tui { Frame, Run, Style }
+import ./grid { Cell }
+import ./level { Level, Tile }
+import ./walk { Walk }
+
+const walker = Run { text: "@ ", style: Style { color: :green, reverse: true, bold: true } }
+const candidate = Run { text: "? ", style: Style { color: :yellow, reverse: true } }
+
+pub fn show_candidates(level: Level, walk: Walk, max_rows: Size) {
+  here = walk.last().cell
+  ui.panel("Map: @ you at {here}   ? a place that also fits", () => {
+    ui.canvas(height: :fixed(min(level.rows, max_rows)), (edit frame) => {
+      draw(edit frame, level, here, cell => {
+        if cell == here { walker } else if walk.candidates.has(cell) { candidate } else { none }
+      })
+    })
+  })
+}
+
+// Each place takes two columns, so that it's about square. A mark is drawn in place of a tile.
+fn draw(edit frame: Frame, level: Level, center: Cell, mark: fn(Cell) -> Run?) {
+  columns = frame.columns / 2
+  left = first_shown(center.column, level.columns, columns)
+  top = first_shown(center.row, level.rows, frame.rows)
+  for row in 0..frame.rows {
+    for column in 0..columns {
+      cell = Cell { column: left + column, row: top + row }
+      tile = level.tiles.get(cell) else continue
+      run = mark(cell) else picture(tile)
+      frame.put(column * 2, row, run.text, run.style)
+    }
+  }
+}
+
+// Scrolls to keep `center` in the middle, but never past an edge of the level.
+fn first_shown(center: Size, total: Size, room: Size) -> Size {
+  max(1, min(center - room / 2, total - room + 1))
+}
+
+fn picture(tile: Tile) -> Run {
+  text = "{tile.symbol} "
+  match tile.terrain {
+    :wall => Run { text: "▒▒" }
+    :floor(_) => Run { text, style: Style { dim: true } }
+    :open_door | :closed_door(_) => Run { text, style: Style { bold: true } }
+    :fixture(_) => Run { text, style: Style { color: :cyan, bold: true } }
+  }
+}
