@@ -7,16 +7,36 @@ import ./walk { Walk }
 
 const walker = Run { text: "@ ", style: Style { color: :green, reverse: true, bold: true } }
 const candidate = Run { text: "? ", style: Style { color: :yellow, reverse: true } }
+const confused = Run { text: "* ", style: Style { color: :red, reverse: true } }
+const twin = Run { text: "~ ", style: Style { color: :magenta, reverse: true } }
+const trail = Run { text: "o ", style: Style { color: :green } }
 
 pub fn show_candidates(level: Level, walk: Walk, max_rows: Size) {
   here = walk.last().cell
-  ui.panel("Map: @ you at {here}   ? a place that also fits", () => {
+  marks = walk_marks(walk)
+  ui.panel("@ you at {here}  ? also fits  o your trail  * longest confusion  ~ its twin", () => {
     ui.canvas(height: :fixed(min(level.rows, max_rows)), (edit frame) => {
       draw(edit frame, level, here, cell => {
-        if cell == here { walker } else if walk.candidates.has(cell) { candidate } else { none }
+        if cell == here {
+          walker
+        } else if walk.candidates.has(cell) {
+          candidate
+        } else {
+          marks.get(cell)
+        }
       })
     })
   })
+}
+
+fn walk_marks(walk: Walk) -> Map<Cell, Run> {
+  var marks = Map.of(walk.steps, step => (step.cell, trail))
+  if walk.longest_confusion() is some(stretch) {
+    for cell in stretch.twins { marks[cell] = twin }
+    for step in walk.steps[stretch.first..stretch.last + 1] { marks[step.cell] = confused }
+  }
+
+  marks
 }
 
 // Each place takes two columns, so that it's about square. A mark is drawn in place of a tile.

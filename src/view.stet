@@ -75,10 +75,28 @@ fn move_name(step: Step) -> Text {
 }
 
 fn summary(app: App) {
-  ui.label("You're {outcome(app.walk)}.")
+  ui.label("You're {outcome(app.walk)}. {confusion(app.walk)}")
   if app.walk.steps.size == 1 {
-    ui.label("Walk with the arrow keys. Up is north.", style: Style { dim: true })
+    return ui.label("Walk with the arrow keys. Up is north.", style: Style { dim: true })
   }
+
+  ui.row(gap: 1, () => {
+    ui.label("Confusion, step by step:", style: Style { dim: true })
+    ui.sparkline(app.walk.steps.map(step => step.mix_up?.length else 0), style: Style {
+      color: :red,
+    })
+  })
+}
+
+fn confusion(walk: Walk) -> Text {
+  stretch = walk.longest_confusion() else return "No step has a look-alike."
+  steps = if stretch.first == stretch.last {
+    "step {stretch.last}"
+  } else {
+    "steps {stretch.first} to {stretch.last}"
+  }
+
+  "Longest confusion: {steps}."
 }
 
 fn outcome(walk: Walk) -> Text {

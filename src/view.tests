@@ -52,9 +52,17 @@ test "m shows the walker among the candidates, and hides them again" {
   var rig = Rig.new(cloister)
   expect not rig.press("").contains("▒")
   expect rig.press("m").contains("▒▒. . ? @ ? . ? ? ? . ? ? ? . ? . . . . + , ")
-  expect rig.press(east).contains("▒▒. . . ? @ . . ? ? . . ? ? . . . . . . + , ")
+  expect rig.press(east).contains("▒▒. . ~ ? @ . . ? ? . . ? ? . . . . . . + , ")
   expect rig.press("").contains("you at 6,6")
   expect not rig.press("m").contains("▒")
+}
+
+test "the longest confusion is named, and drawn with its twin" {
+  var rig = Rig.new(cloister.replace("start 5,6", "start 2,6"))
+  expect rig.press("").contains("No step has a look-alike.")
+  screen = rig.press("{east}{north.repeat(3)}{west}m")
+  expect screen.contains("sure from the start. Longest confusion: steps 1 to 5.")
+  expect screen.contains("▒▒@ * _ ▒▒~ ~ _ ▒▒") and screen.contains("▒▒o * . . . ~ . ")
 }
 
 test "a map that's larger than the screen scrolls to the walker" {

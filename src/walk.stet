@@ -1,16 +1,27 @@
 // A walk through a level, and the places that a player who took it might be in.
 import ./grid { Cell, Direction, opposite }
+import ./mix_ups { MixUp, Tracker }
 
 // The description of each place where the walker can stand.
 pub type Descriptions = Frozen<Map<Cell, Text>>
 
 // A walk's first step is its start, and is the only one without a direction.
-pub data Step { direction: Direction?, cell: Cell, description: Text, candidate_count: Size }
+pub data Step {
+  direction: Direction?,
+  cell: Cell,
+  description: Text,
+  candidate_count: Size,
+  mix_up: MixUp?,
+}
+
+// Steps `first` to `last` of a walk, and the places elsewhere that give the same descriptions.
+pub data Stretch { first: Size, last: Size, twins: List<Cell> }
 
 pub type Walk {
   pub readonly descriptions: Descriptions,
   pub readonly steps: List<Step>,
   pub readonly candidates: Frozen<Set<Cell>>,
+  tracker: Tracker,
 } where steps.size > 0
   // The true position is always among the candidates.
   claim @candidates.has(@steps[@steps.size - 1].cell)
@@ -40,8 +51,17 @@ pub fn Walk.new(descriptions: Descriptions, start: Cell) -> Walk {
     if words == description { candidates.add(cell) }
   }
 
-  first = Step { direction: none, cell: start, description, candidate_count: candidates.size }
-  Walk { descriptions, steps: [first], candidates: Frozen.of(candidates) }
+  var tracker = Tracker.new()
+  mix_up = tracker.follow(descriptions.value, none, start)
+  first = Step {
+    direction: none,
+    cell: start,
+    description,
+    candidate_count: candidates.size,
+    mix_up,
+  }
+
+  Walk { descriptions, steps: [first], candidates: Frozen.of(candidates), tracker }
 }
 
 pub fn Walk.last(self) -> read Step { @steps[@steps.size - 1] }
@@ -62,7 +82,8 @@ pub fn Walk.go(edit self, direction: Direction) -> Bool {
   cell = @last().cell.next(direction) else return false
   description = @descriptions.get(cell) else return false
   candidates = advance(@descriptions.value, @candidates.value, direction, description)
-  @steps.push(Step { direction, cell, description, candidate_count: candidates.size })
+  mix_up = @tracker.follow(@descriptions.value, direction, cell)
+  @steps.push(Step { direction, cell, description, candidate_count: candidates.size, mix_up })
   @candidates = Frozen.of(candidates)
   true
 }
@@ -101,3 +122,18 @@ fn advance(
 
 // Returns how many steps it took until just one candidate was left, if that has happened.
 pub fn Walk.steps_until_sure(self) -> Size? { @steps.find_where(step => step.candidate_count == 1) }
+
+// Returns where confusion lasts longest, or none if no place on the walk has a look-alike. The
+// earliest wins a tie.
+pub fn Walk.longest_confusion(self) -> Stretch? {
+  last = try @steps.find_max_by(step => step.mix_up?.length else 0)
+  end = @steps[last]
+  mix_up = try end.mix_up
+  first = last + 1 - mix_up.length
+  twins = @steps[first..last + 1].map(step => Cell {
+    column: step.cell.column + mix_up.twin.column - end.cell.column,
+    row: step.cell.row + mix_up.twin.row - end.cell.row,
+  })
+
+  Stretch { first, last, twins }
+}

@@ -53,3 +53,50 @@ test "the candidates match trying the same keys from every start" (
 
   expect walk.candidates.value == expected
 }
+
+test "the longest confusion can come after the walker was sure" {
+  var walk = start_at("{model.legend}|,.....,#\n|########\n|#...,...", 1, 1)
+  expect walk.longest_confusion() is none
+  for _ in 0..6 { expect walk.go(:east) }
+  expect walk.steps_until_sure() == 0
+  expect walk.steps.map(step => step.mix_up?.length else 0) == [0, 1, 2, 3, 4, 4, 0]
+  twins = [3, 4, 5, 6].map(column => Cell { column, row: 1 })
+  expect walk.longest_confusion() == Stretch { first: 1, last: 4, twins }
+}
+
+test "the longest confusion matches trying every stretch from every other place" (
+  world: World,
+  start: u8,
+  keys: List<Direction>,
+) {
+  starts = model.places().filter(place => world.can_stand(place))
+  (column, row) = starts[start % starts.size]
+  var walk = start_at(world.file(), column, row)
+  for move in keys.first_items(6) { _ = walk.go(move) }
+
+  var expected: (Int, Int)? = none, longest = 0
+  for last in 0..walk.steps.size {
+    for first in 0..=last {
+      from = walk.steps[first].cell
+      moves = walk.steps[first + 1..last + 1]
+        .filter_map(step => step.direction)
+        .map(move => "{move.name}")
+      (end, noticed) = world.experience((from.column, from.row), moves)
+      if last - first + 1 > longest and starts.any(other => {
+        (other_end, other_noticed) = world.experience(other, moves)
+        other_end != end and other_noticed == noticed
+      }) {
+        (expected, longest) = ((first, last), last - first + 1)
+      }
+    }
+  }
+
+  expect walk.longest_confusion().map(stretch => (Int(stretch.first), Int(stretch.last)))
+    == expected
+  if walk.longest_confusion() is some(stretch) {
+    for at, twin in stretch.twins {
+      step = walk.steps[stretch.first + at]
+      expect twin != step.cell and walk.descriptions.get(twin) == step.description
+    }
+  }
+}
