@@ -1,0 +1,63 @@
+import ./describe
+import ./map_file
+import ./model { Place, World }
+
+fn survey_of(file: Str) -> Survey { of(describe.all_places(map_file.parse(file))) }
+
+test "confusion lasts longest in the middle of a corridor" {
+  found = survey_of("floor . moss\n|........")
+  expect found.confusion.values() == [0, 1, 2, 3, 3, 2, 1, 0].map(steps => Confusion.steps(steps))
+  expect found.worst.map(cell => cell.column) == [4, 5, 3, 6, 2, 7]
+}
+
+test "two sealed rooms that are the same can never be told apart" {
+  found = survey_of("floor . moss\n|....#..#..")
+  expect found.confusion[Cell { column: 6, row: 1 }] == :endless
+  expect found.worst.first_items(4).map(cell => cell.column) == [6, 7, 9, 10]
+}
+
+test "a level of one place has no confusion" {
+  expect survey_of("floor . moss\n|.").worst.is_empty()
+}
+
+// Walks two players in step, in every direction at once. Returns the first number of steps after
+// which they can be told different things.
+fn steps_to_tell_apart(facts: Map<Place, List<Text>>, a: Place, b: Place) -> Size? {
+  var pairs = Set.of([(a, b)])
+  for steps in 0..=facts.size {
+    if pairs.any(pair => facts[pair.0] != facts[pair.1]) { return steps }
+    for (first, second) in pairs.keys() {
+      for (_, east, south) in model.compass {
+        next = ((first.0 + east, first.1 + south), (second.0 + east, second.1 + south))
+        if facts.has(next.0) { pairs.add(next) }
+      }
+    }
+  }
+
+  none
+}
+
+fn expect_agreement(world: World) {
+  places = model.places().filter(place => world.can_stand(place))
+  facts = Map.of(places, place => (place, world.impressions(place)))
+  found = survey_of(world.file())
+  for place in places {
+    needed =
+      places.filter(other => other != place).map(other => steps_to_tell_apart(facts, place, other))
+    expected: Confusion = if needed.any(steps => steps is none) {
+      :endless
+    } else {
+      :steps(needed.filter_map(steps => steps).max() else 0)
+    }
+
+    expect found.confusion[Cell { column: place.0, row: place.1 }] == expected
+  }
+}
+
+test "the survey matches comparing every pair of places" (world: World) { expect_agreement(world) }
+
+test "and so it does in mazes, which have more look-alikes" (
+  walls: List<(model.Column, model.Row)>,
+) {
+  expect_agreement(World { pieces: walls.map(((column, row)) => (column, row, model.Piece.wall)) })
+}
