@@ -3,6 +3,7 @@ import extra/term_ui as ui
 import extra/tui { Frame, Run, Style }
 import ./grid { Cell }
 import ./level { Level, Tile }
+import ./survey { Confusion, Survey }
 import ./walk { Walk }
 
 const walker = Run { text: "@ ", style: Style { color: :green, reverse: true, bold: true } }
@@ -37,6 +38,33 @@ fn walk_marks(walk: Walk) -> Map<Cell, Run> {
   }
 
   marks
+}
+
+pub fn show_confusion(level: Level, survey: Survey, here: Cell, max_rows: Size) {
+  title = if survey.worst.first() is some(worst) {
+    amount = if survey.confusion[worst] is :steps(steps) { "{steps}" } else { "never" }
+    "Steps to be sure, at least (# 10+, ! never). Worst: {amount} at {worst}. @ {here}"
+  } else {
+    "No two places sound alike. @ {here}"
+  }
+
+  ui.panel(title, () => ui.canvas(height: :fixed(min(level.rows, max_rows)), (edit frame) => {
+    draw(edit frame, level, here, cell => {
+      if cell == here { walker } else { heat_mark(try survey.confusion.get(cell)) }
+    })
+  }))
+}
+
+fn heat_mark(confusion: Confusion) -> Run {
+  :steps(steps) = confusion
+    else return Run { text: "! ", style: Style { color: :magenta, reverse: true } }
+  match steps {
+    0 => Run { text: "· ", style: Style { dim: true } }
+    1..=2 => Run { text: "{steps} ", style: Style { color: :yellow } }
+    3..=5 => Run { text: "{steps} ", style: Style { color: :yellow, reverse: true } }
+    6..=9 => Run { text: "{steps} ", style: Style { color: :red, reverse: true } }
+    else => Run { text: "# ", style: Style { color: :red, reverse: true, bold: true } }
+  }
 }
 
 // Each place takes two columns, so that it's about square. A mark is drawn in place of a tile.

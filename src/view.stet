@@ -28,6 +28,8 @@ pub fn show(edit app: App) {
     match app.map_mode {
       :hidden => {}
       :candidates => map_view.show_candidates(app.level.value, app.walk, map_rows)
+      :confusion =>
+        map_view.show_confusion(app.level.value, app.survey.value, app.walk.last().cell, map_rows)
     }
 
     ui.panel("Walk", height: :fill, padding: (1, 0), () => walk_log(app.walk))
@@ -45,6 +47,8 @@ fn handle_keys(edit app: App) {
   }
 
   if ui.is_pressed(:char('m'), help: "map") { app.toggle_map(:candidates) }
+  if ui.is_pressed(:char('c'), help: "confusion") { app.toggle_map(:confusion) }
+  if ui.is_pressed(:char('w'), help: "worst place") { app.visit_worst() }
   if ui.is_pressed(:char('n'), help: "new walk") { app.start_here() }
   if ui.is_pressed(:char('d'), help: "drop me") {
     app.drop_at(Random.below(app.walk.descriptions.size))

@@ -65,6 +65,30 @@ test "the longest confusion is named, and drawn with its twin" {
   expect screen.contains("▒▒@ * _ ▒▒~ ~ _ ▒▒") and screen.contains("▒▒o * . . . ~ . ")
 }
 
+test "c shows how long confusion lasts at each place" {
+  var rig = Rig.new("floor . moss\n|........#..#..")
+  expect rig.press("c").contains("@ 1 2 3 3 2 1 1 ▒▒! ! ▒▒! ! ")
+  expect rig.press("").contains("Worst: never at 10,1")
+  rig = Rig.new("floor . moss\n|{".".repeat(22)}")
+  expect rig.press("c").contains("@ 1 2 3 4 5 6 7 8 9 # # 9 8 7 6 5 4 3 2 1 · ")
+}
+
+test "w visits the confusing places in turn, the worst first" {
+  var rig = Rig.new("floor . moss\n|......")
+  for (column, steps) in [
+    (3, "2 steps."),
+    (4, "2 steps."),
+    (2, "1 step."),
+    (5, "1 step."),
+    (3, "2 steps."),
+  ] {
+    expect rig.press("w").contains("in under {steps}") and rig.app.walk.last().cell.column == column
+  }
+
+  rig = Rig.new("floor . moss\n|..")
+  expect rig.press("w").contains("No two places in this level sound alike.")
+}
+
 test "a map that's larger than the screen scrolls to the walker" {
   (column, row) = (each(1, 50, 100), each(1, 30, 60))
   var rig = Rig.new("floor . moss\nstart {column},{row}" + "\n|{".".repeat(100)}".repeat(60))
