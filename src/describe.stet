@@ -9,14 +9,26 @@ import ./sound
 // Returns the description of every place where the walker can stand.
 pub fn all_places(level: Level) -> Map<Cell, Text> {
   heard = sounds_by_place(level)
+  coverings = floor_coverings(level)
   var descriptions = Map<Cell, Text>()
   for cell, _ in level.tiles {
     if not level.can_stand_at(cell) { continue }
     sounds = if heard.get(cell) is some(phrases) { "Sound: {phrases}." } else { "Silence." }
-    descriptions[cell] = "On {underfoot(level, cell)}. {within_reach(level, cell)}{sounds}"
+    floor = coverings.get(cell) else underfoot(level, cell)
+    descriptions[cell] = "On {floor}. {within_reach(level, cell)}{sounds}"
   }
 
   descriptions
+}
+
+// Of several landmarks on one floor, the last is on top.
+fn floor_coverings(level: Level) -> Map<Cell, Text> {
+  var coverings = Map<Cell, Text>()
+  for landmark in level.landmarks {
+    if landmark.feature is :floor(texture) { coverings[landmark.cell] = texture }
+  }
+
+  coverings
 }
 
 fn underfoot(level: Level, cell: Cell) -> Text {

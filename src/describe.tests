@@ -47,3 +47,17 @@ test "two places get the same words exactly when they feel and sound the same" (
     for b in 0..a { expect (words[a] == words[b]) == (facts[a] == facts[b]) }
   }
 }
+
+test "a floor landmark covers what was there, even in a doorway" {
+  rows = [each("...", ".+.") + "\nlandmark 2,1 floor rug\nlandmark 2,1 floor rubber mat"]
+  expect described(rows, 2, 1) == "On rubber mat. Touch: wall north and south. Silence."
+}
+
+test "a sound landmark is heard like any other source, and blocks nothing" {
+  rows = ["..+..\nlandmark 2,1 sound 5 bell\nlandmark 2,1 sound 1 bell"]
+  expect described(rows, 2, 1).ends_with("Sound: bell clear here.")
+  expect described(rows, 1, 1)
+    == "On stone. Touch: wall north, south and west. Sound: bell clear east."
+  expect described(rows, 4, 1).ends_with("Sound: bell faint west.")
+  expect described(rows, 5, 1).ends_with("Sound: bell faint west.")
+}

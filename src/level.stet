@@ -17,8 +17,25 @@ pub type Terrain =
 
 pub data Tile { symbol: Char, terrain: Terrain }
 
+// A landmark hangs overhead or lies on the floor, so it never changes where the walker can go.
+pub type Feature = sound(Sound) | floor(texture: Text)
+pub data Landmark { cell: Cell, feature: Feature }
+
+pub fn Feature.label(self) -> Text {
+  match self {
+    :sound(sound) => sound.name
+    :floor(texture) => texture
+  }
+}
+
 // Any place that has no tile counts as a wall.
-pub data Level { tiles: Map<Cell, Tile>, columns: Size, rows: Size, start: Cell }
+pub data Level {
+  tiles: Map<Cell, Tile>,
+  columns: Size,
+  rows: Size,
+  start: Cell,
+  landmarks: List<Landmark> = [],
+}
 
 pub fn Level.can_stand_at(self, cell: Cell) -> Bool {
   @tiles.get(cell) is some(tile) and tile.terrain is :floor(_) | :open_door | :closed_door(_)
@@ -36,6 +53,13 @@ pub fn Level.sources(self) -> Map<Text, Map<Cell, Volume>> {
     if tile.terrain is :fixture(sound) {
       sources.get_or_insert(sound.name, Map())[cell] = sound.volume
     }
+  }
+
+  for landmark in @landmarks {
+    :sound(sound) = landmark.feature else continue
+    edit volume =
+      sources.get_or_insert(sound.name, Map()).get_or_insert(landmark.cell, sound.volume)
+    volume = max(volume, sound.volume)
   }
 
   sources

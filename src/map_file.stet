@@ -1,7 +1,7 @@
 // Reads a map file, whose format is in README.md.
 import unicode
 import ./grid { Cell }
-import ./level { Level, Muffling, Sound, Terrain, Tile, Volume }
+import ./level { Feature, Landmark, Level, Muffling, Sound, Terrain, Tile, Volume }
 
 // `line` counts from 1, and is none if the file as a whole is at fault.
 pub data MapError { line: Int?, message: Text }
@@ -19,6 +19,7 @@ type Draft {
   legend: Map<Char, Terrain> = Map(),
   rows: List<(Int, Text)> = [],
   start: (Int, Cell)? = none,
+  landmarks: List<(Int, Landmark)> = [],
 }
 
 pub fn parse(text: Str) -> Level {
@@ -37,6 +38,11 @@ pub fn parse(text: Str) -> Level {
   }
 
   level.start = draft.find_start(level)
+  for (line, landmark) in draft.landmarks {
+    check_standing(level, landmark.cell, line)
+    level.landmarks.push(landmark)
+  }
+
   level
 }
 
@@ -50,6 +56,10 @@ fn Draft.read_line(edit self, number: Int, line: Str) {
     ["sound", symbol, volume, _, ..] => @define(symbol, :fixture(parse_sound(volume, words[3..])))
     ["door", symbol, "open"] => @define(symbol, :open_door)
     ["door", symbol, "closed", amount] => @define(symbol, :closed_door(parse_muffling(amount)))
+    ["landmark", place, "floor", _, ..] =>
+      @add_landmark(number, place, :floor(parse_name(words[3..])))
+    ["landmark", place, "sound", volume, _, ..] =>
+      @add_landmark(number, place, :sound(parse_sound(volume, words[4..])))
     ["start", place] => {
       if @start is not none { fail Mistake { message: "there's already a start" } }
       @start = (number, parse_cell(place))
@@ -59,11 +69,12 @@ fn Draft.read_line(edit self, number: Int, line: Str) {
 }
 
 table usage(keyword: Str) -> Str {
-  "floor" => "floor SYMBOL TEXTURE"
-  "sound" => "sound SYMBOL VOLUME NAME"
-  "door"  => "door SYMBOL open, or door SYMBOL closed AMOUNT"
-  "start" => "start COLUMN,ROW"
-  else    => "floor, sound, door, start or a row that begins with |"
+  "floor"    => "floor SYMBOL TEXTURE"
+  "sound"    => "sound SYMBOL VOLUME NAME"
+  "door"     => "door SYMBOL open, or door SYMBOL closed AMOUNT"
+  "start"    => "start COLUMN,ROW"
+  "landmark" => "landmark COLUMN,ROW, and then floor TEXTURE or sound VOLUME NAME"
+  else       => "floor, sound, door, start, landmark or a row that begins with |"
 }
 
 fn Draft.define(edit self, word: Str, take terrain: Terrain) {
@@ -74,6 +85,10 @@ fn Draft.define(edit self, word: Str, take terrain: Terrain) {
 
   if symbol == '#' or @legend.has(symbol) { fail Mistake { message: "{symbol} is already in use" } }
   @legend[symbol] = terrain
+}
+
+fn Draft.add_landmark(edit self, line: Int, place: Str, take feature: Feature) {
+  @landmarks.push((line, Landmark { cell: parse_cell(place), feature }))
 }
 
 // A name that differs from another in a way that can't be seen would hide a look-alike. So spacing
@@ -130,8 +145,8 @@ fn Draft.tiles(self) -> Map<Cell, Tile> {
 
 fn Draft.find_start(self, level: Level) -> Cell {
   if @start is some((line, cell)) {
-    if level.can_stand_at(cell) { return cell }
-    fail MapError { line, message: "there's nowhere to stand at {cell}" }
+    check_standing(level, cell, line)
+    return cell
   }
 
   for cell, _ in level.tiles {
@@ -139,4 +154,10 @@ fn Draft.find_start(self, level: Level) -> Cell {
   }
 
   fail MapError { line: none, message: "the map has nowhere to stand" }
+}
+
+fn check_standing(level: Level, cell: Cell, line: Int) {
+  if not level.can_stand_at(cell) {
+    fail MapError { line, message: "there's nowhere to stand at {cell}" }
+  }
 }

@@ -47,6 +47,9 @@ test "a mistake is reported with its line" {
     == "line 1: a place is COLUMN,ROW, such as 12,3"
   expect complaint("start 1,1\nstart 1,1") == "line 2: there's already a start"
   expect complaint("{legend}|.F\nstart 2,1") == "line 6: there's nowhere to stand at 2,1"
+  expect complaint("{legend}|.#\nlandmark 2,1 floor mat")
+    == "line 6: there's nowhere to stand at 2,1"
+  expect complaint("landmark 1,1 sound bell").starts_with("line 1: expected landmark COLUMN,ROW")
   expect complaint("{legend}|..x")
     == "line 5: no floor, sound or door has the symbol x, in column 3"
 }
