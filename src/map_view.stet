@@ -80,6 +80,16 @@ fn draw(edit frame: Frame, level: Level, center: Cell, mark: fn(Cell) -> Run?) {
       frame.put(column * 2, row, run.text, run.style)
     }
   }
+
+  // A landmark goes in its place's second column, so that no mark can hide it.
+  for landmark in level.landmarks {
+    symbol = if landmark.feature is :sound(_) { "♪" } else { "≡" }
+    cell = landmark.cell
+    frame.put((cell.column - left) * 2 + 1, cell.row - top, symbol, Style {
+      color: :cyan,
+      bold: true,
+    })
+  }
 }
 
 // Scrolls to keep `center` in the middle, but never past an edge of the level.

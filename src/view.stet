@@ -1,13 +1,35 @@
 // What the screen shows, and what each key does.
 import extra/term_ui as ui
-import extra/tui { Key, Style }
+import extra/tui { Key, Run, Style }
 import ./app { App }
 import ./grid { Direction }
+import ./level { Feature, Sound }
 import ./map_view
 import ./walk { Step, Walk }
 
 // The map leaves room for its own border and for the last step or two of the log.
 const rows_beside_map = 8
+const replay_pace = 700ms
+
+const help: List<List<(Text, Text)>> = [
+  [
+    ("arrows", "walk"),
+    ("[ ]", "step"),
+    ("r", "replay"),
+    ("n", "new walk"),
+    ("w", "worst place"),
+    ("d", "drop me"),
+  ],
+  [("m", "map"), ("c", "confusion map"), ("l", "landmark"), ("u", "undo"), ("q", "quit")],
+]
+
+const landmark_choices: List<(Char, Feature)> = [
+  ('1', :sound(Sound { name: "ticking clock", volume: 4 })),
+  ('2', :sound(Sound { name: "wind chimes", volume: 9 })),
+  ('3', :sound(Sound { name: "radio", volume: 16 })),
+  ('4', :floor("a rubber mat")),
+  ('5', :floor("tactile paving")),
+]
 
 table arrow_key(direction: Direction) -> Key {
   :north => :up
@@ -27,18 +49,28 @@ pub fn show(edit app: App) {
     map_rows = max(rows - rows_beside_map, 3)
     match app.map_mode {
       :hidden => {}
-      :candidates => map_view.show_candidates(app.level.value, app.walk, map_rows)
-      :confusion =>
-        map_view.show_confusion(app.level.value, app.survey.value, app.walk.last().cell, map_rows)
+      :candidates => map_view.show_candidates(app.level.value, app.shown(), map_rows)
+      :confusion => map_view.show_confusion(
+        app.level.value,
+        app.survey.value,
+        app.shown().last().cell,
+        map_rows,
+      )
     }
 
-    ui.panel("Walk", height: :fill, padding: (1, 0), () => walk_log(app.walk))
+    ui.panel(
+      log_title(app),
+      height: :fill,
+      padding: (1, 0),
+      () => walk_log(app.shown(), app.before),
+    )
   })
 
   summary(app)
   ui.label(app.notice, style: Style { color: :cyan, bold: true })
   handle_keys(edit app)
-  ui.key_help()
+  for line in help { help_line(line) }
+  if app.is_choosing_landmark { landmark_menu(edit app) }
 }
 
 fn handle_keys(edit app: App) {
@@ -46,30 +78,91 @@ fn handle_keys(edit app: App) {
     if ui.is_pressed(arrow_key(direction)) { app.go(direction) }
   }
 
-  if ui.is_pressed(:char('m'), help: "map") { app.toggle_map(:candidates) }
-  if ui.is_pressed(:char('c'), help: "confusion") { app.toggle_map(:confusion) }
-  if ui.is_pressed(:char('w'), help: "worst place") { app.visit_worst() }
-  if ui.is_pressed(:char('n'), help: "new walk") { app.start_here() }
-  if ui.is_pressed(:char('d'), help: "drop me") {
-    app.drop_at(Random.below(app.walk.descriptions.size))
+  if ui.is_pressed(:char('m')) { app.toggle_map(:candidates) }
+  if ui.is_pressed(:char('c')) { app.toggle_map(:confusion) }
+  if ui.is_pressed(:char('l')) { app.choose_landmark() }
+  if ui.is_pressed(:char('u')) { app.undo_landmark() }
+  if ui.is_pressed(:char('r')) { app.start_replay() }
+  if ui.is_pressed(:char('[')) { app.step_back() }
+  if ui.is_pressed(:char(']')) {
+    app.pause()
+    app.step_forward()
   }
 
-  if ui.is_pressed(:char('q'), help: "quit") { ui.quit() }
+  if app.is_playing() and ui.every("replay", replay_pace) { app.step_forward() }
+  if ui.is_pressed(:char('w')) { app.visit_worst() }
+  if ui.is_pressed(:char('n')) { app.start_here() }
+  if ui.is_pressed(:char('d')) { app.drop_at(Random.below(app.walk.descriptions.size)) }
+
+  if ui.is_pressed(:char('q')) { ui.quit() }
 }
 
-fn walk_log(walk: Walk) {
-  log_row("Step", "Fits", "", Style { dim: true })
-  ui.scroll_list("log", walk.steps.size, follows_end: true, takes_focus: false, number => {
-    step = walk.steps[number]
-    style = Style { bold: number == walk.steps.size - 1 }
-    log_row("{number} {move_name(step)}", "{step.candidate_count}", step.description, style)
+fn help_line(keys: [(Text, Text)]) {
+  var runs = List<Run>()
+  for (key, action) in keys {
+    runs.push(Run { text: key, style: Style { bold: true } })
+    runs.push(Run { text: " {action}  ", style: Style { dim: true } })
+  }
+
+  ui.styled_text(runs)
+}
+
+fn landmark_menu(edit app: App) {
+  ui.dialog("landmark", "Add a landmark here", () => {
+    for (key, feature) in landmark_choices {
+      reach = if feature is :sound(sound) {
+        "heard up to {sound.volume - 1} steps away"
+      } else {
+        "felt underfoot"
+      }
+
+      ui.label("{key}  {feature.label().pad_end(15)} {reach}")
+      if ui.is_pressed(:char(key)) {
+        app.is_choosing_landmark = false
+        app.add_landmark(feature)
+      }
+    }
+
+    if ui.is_pressed(:escape, help: "cancel") { app.is_choosing_landmark = false }
+    ui.key_help()
   })
 }
 
-fn log_row(step: Str, fits: Str, description: Str, style: Style) {
-  ui.row(gap: 1, () => {
-    ui.label(step, style: style, width: :fixed(10))
-    ui.label(fits, style: style, align: :right, width: :fixed(7))
+fn log_title(app: App) -> Text {
+  title = if app.replay is some(replay) {
+    "{if replay.is_playing { "Replaying" } else { "Paused at" }} step {replay.walk.steps.size - 1} of {app.walk.steps.size - 1}"
+  } else {
+    "Walk"
+  }
+
+  newest = app.level.landmarks.last() else return title
+  "{title}, before and after adding {newest.feature.label()}"
+}
+
+fn walk_log(walk: Walk, before: Walk?) {
+  heading = if before is none { "Fits" } else { "Was→Fits" }
+  count_width = max(heading.char_count(), candidate_counts(walk, before, 0).char_count())
+  log_row("Step", heading.pad_start(count_width), "", Style { dim: true })
+  ui.scroll_list("log", walk.steps.size, follows_end: true, takes_focus: false, number => {
+    step = walk.steps[number]
+    counts = candidate_counts(walk, before, number).pad_start(count_width)
+    style = Style { bold: number == walk.steps.size - 1 }
+    log_row("{number} {move_name(step)}", counts, step.description, style)
+  })
+
+  // A new step is shown even if the log was scrolled up.
+  if ui.has_changed("steps", "{walk.steps.size}") { ui.scroll_to("log", walk.steps.size - 1) }
+}
+
+fn candidate_counts(walk: Walk, before: Walk?, number: Size) -> Text {
+  now = walk.steps[number].candidate_count
+  if before is some(earlier) { "{earlier.steps[number].candidate_count}→{now}" } else { "{now}" }
+}
+
+fn log_row(step: Str, counts: Str, description: Str, style: Style) {
+  ui.row(gap: 2, () => {
+    ui.label(step.pad_end(9), style: style)
+    ui.label(counts, style: style)
     ui.text(description, style: style, width: :fill)
   })
 }
@@ -79,16 +172,20 @@ fn move_name(step: Step) -> Text {
 }
 
 fn summary(app: App) {
+  if app.before is some(before) {
+    ui.label("Was: {outcome(before)}. {confusion(before)}", style: Style { dim: true })
+    return ui.label("Now: {outcome(app.walk)}. {confusion(app.walk)}")
+  }
+
   ui.label("You're {outcome(app.walk)}. {confusion(app.walk)}")
   if app.walk.steps.size == 1 {
     return ui.label("Walk with the arrow keys. Up is north.", style: Style { dim: true })
   }
 
+  lengths = app.walk.steps.map(step => step.mix_up?.length else 0)
   ui.row(gap: 1, () => {
     ui.label("Confusion, step by step:", style: Style { dim: true })
-    ui.sparkline(app.walk.steps.map(step => step.mix_up?.length else 0), style: Style {
-      color: :red,
-    })
+    ui.sparkline(lengths, style: Style { color: :red })
   })
 }
 

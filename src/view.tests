@@ -43,7 +43,7 @@ test "n forgets the walk, and d starts one anywhere" {
 
 test "with the map hidden, two walks that sound alike look the same" {
   var first = Rig.new(cloister), second = Rig.new(cloister.replace("start 5,6", "start 9,6"))
-  for key in ["", east, east, north, north, west, west, "n"] {
+  for key in ["", east, east, north, north, west, "[", "]", "r", west, west, "n"] {
     expect first.press(key) == second.press(key)
   }
 }
@@ -89,6 +89,67 @@ test "w visits the confusing places in turn, the worst first" {
   expect rig.press("w").contains("No two places in this level sound alike.")
 }
 
+test "a landmark is added on the spot, and the walk is compared with and without it" {
+  var rig = Rig.new(cloister)
+  expect rig.press("{east.repeat(3)}l").contains("wind chimes     heard up to 8 steps away")
+  screen = rig.press("2m")
+  expect screen.contains("@♪") and screen.contains("wind chimes loud here")
+  expect screen.contains("Was: unsure among 3 places. Longest confusion: steps 0 to 3.")
+  expect screen.contains("Now: sure after 2 steps. Longest confusion: steps 0 to 1.")
+  expect rig.press(east).contains("4 east          2→1")
+}
+
+test "Escape adds nothing, and u takes landmarks away, the newest first" {
+  var rig = Rig.new(cloister)
+  plain = rig.press("m{east}")
+  rig.press("l")
+  expect rig.press("\x1b") == plain
+  rig.press("l4")
+  with_mat = rig.press("mm")
+  expect rig.press("l1u").contains("Took away ticking clock.") and rig.press("mm") == with_mat
+  expect rig.press("umm") == plain
+}
+
+test "u leaves a landmark that's in the file" {
+  var rig = Rig.new("{cloister}landmark 5,6 floor a rug")
+  expect rig.press("u").contains("no unsaved landmark") and rig.press("").contains("On a rug.")
+}
+
+test "r replays the walk a step at a time, and ends where it was" {
+  var rig = Rig.new(cloister)
+  expect rig.press("r").contains("nothing to replay")
+  whole = rig.press("{east.repeat(3)}l2m")
+  for step in 0..3 {
+    screen = rig.press(if step == 0 { "r" } else { "" })
+    expect screen.contains("Replaying step {step} of 3") and screen.contains("you at {5 + step},6")
+    rig.session.advance(replay_pace)
+  }
+
+  expect rig.press("") == whole
+}
+
+test "a landmark goes where the replay is, and the replay waits while it's chosen" {
+  var rig = Rig.new(cloister)
+  rig.press(east.repeat(3) + each("[[", "r]", "[[[[[]") + "l")
+  rig.session.advance(replay_pace * 2)
+  screen = rig.press("4")
+  expect screen.contains("Paused at step 1 of 3") and screen.contains("On a rubber mat.")
+  expect rig.app.level.landmarks[0].cell.column == 6
+}
+
+test "an arrow in a replay skips to the end without adding a step" {
+  var rig = Rig.new(cloister)
+  expect rig.press("{east}{east}r{west}").contains("back at the end")
+  expect rig.app.walk.steps.size == 3 and rig.app.replay is none
+}
+
+test "the log scrolls up, and comes back for the next step" {
+  var rig = Rig.new(cloister)
+  expect not rig.press((east + west).repeat(15)).contains("0 start")
+  expect rig.press("\x1b[5~\x1b[5~").contains("0 start")
+  expect rig.press(east).contains("31 east")
+}
+
 test "a map that's larger than the screen scrolls to the walker" {
   (column, row) = (each(1, 50, 100), each(1, 30, 60))
   var rig = Rig.new("floor . moss\nstart {column},{row}" + "\n|{".".repeat(100)}".repeat(60))
@@ -102,6 +163,16 @@ test "any keys can be pressed, on a screen of any size" (choices: List<u8>, colu
   for choice in choices.first_items(30) {
     events = rig.session.active_events()
     rig.session.send_event(events[choice % events.size])
+    rig.session.advance(replay_pace / 2)
     rig.press("")
+    expect_up_to_date(rig.app)
   }
+}
+
+// Nothing that the app keeps may differ from what its level and its walk's moves would give afresh.
+fn expect_up_to_date(app: App) {
+  var fresh = App.new(level.Level { ..app.level.value, start: app.walk.steps[0].cell })
+  for direction in app.walk.steps.filter_map(step => step.direction) { fresh.go(direction) }
+  expect app.walk == fresh.walk and app.before == fresh.before and app.survey == fresh.survey
+  expect app.shown().steps == app.walk.steps[..app.shown().steps.size]
 }

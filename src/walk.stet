@@ -88,6 +88,21 @@ pub fn Walk.go(edit self, direction: Direction) -> Bool {
   true
 }
 
+// Takes the first `count` steps again, and gets these descriptions for them.
+pub fn Walk.retraced(self, descriptions: Descriptions, count: Size) -> Walk {
+  require 1 <= count <= @steps.size
+
+  var again = Walk.new(descriptions, @steps[0].cell)
+  for number in 1..count { again.repeat(@steps[number]) }
+  again
+}
+
+// Takes another walk's step, from the place where that walk took it.
+pub fn Walk.repeat(edit self, step: Step) {
+  direction = step.direction else panic("only a walk's start has no direction")
+  if not @go(direction) { panic("a landmark never blocks the way") }
+}
+
 // Moves each candidate, and keeps those that arrive somewhere with this description.
 fn advance(
   descriptions: Map<Cell, Text>,
