@@ -104,6 +104,11 @@ pub fn App.visit_worst(edit self) {
 
 pub fn App.unsaved_landmarks(self) -> [Landmark] { @level.landmarks[@saved_count..] }
 
+pub fn App.mark_saved(edit self) {
+  @notice = "Saved {@unsaved_landmarks().size.with_noun("landmark", "landmarks")} in the map file."
+  @saved_count = @level.landmarks.size
+}
+
 pub fn App.choose_landmark(edit self) {
   @pause()
   @is_choosing_landmark = true

@@ -20,16 +20,23 @@ Options is cli.Cli { map as "MAP" }
 const time_to_stop = 5s
 
 // Takes over the terminal, runs the view until it ends, and then puts the terminal back.
-fn run_on_screen(edit app: App) -> ui.Ending {
+fn run_on_screen(edit app: App, path: Path) -> ui.Ending {
   (ending, received) = terminal.full_screen(time_to_stop, screen => with ScreenIo = screen.io() {
     ui.run(edit app, (edit draft, edit provider) => with ui.View = edit provider {
-      view.show(edit draft)
+      view.show(edit draft, path)
     })
   })
 
   // If a signal stopped the program, it exits by that signal once main has returned.
   if received is some(signal) { Signals.exit_with_signal(signal) }
   ending
+}
+
+// However the program ends, the designer can still paste these lines into her map.
+fn print_unsaved(app: App) {
+  if app.unsaved_landmarks().is_empty() { return }
+  Console.print("# These landmarks weren't saved. To keep them, add these lines to the map file.")
+  for landmark in app.unsaved_landmarks() { Console.print(map_file.landmark_line(landmark)) }
 }
 
 fn main() -> u8 {
@@ -41,10 +48,12 @@ fn main() -> u8 {
   }
 
   var app = App.new(level)
-  ending = run_on_screen(edit app) catch e {
+  ending = run_on_screen(edit app, path) catch e {
+    print_unsaved(app)
     return io.report(1, "alike: can't use the terminal: {e}")
   }
 
+  print_unsaved(app)
   match ending {
     :quit => 0
     :interrupted => 130  // as a shell reports Ctrl-C

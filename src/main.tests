@@ -58,3 +58,12 @@ test "a missing map is reported" {
   Fs.files.clear()
   expect main() == 1 and Log.lines.any(line => line.contains("no such file"))
 }
+
+test "landmarks that weren't saved are printed, however the program ends" {
+  run_as_written()
+  Stdin.after(1s, "l4s\x1b[Cl1")
+  if each(true, false) { Signals.after(2s, :term) } else { Stdin.after(2s, each("q", "\x03")) }
+  _ = main()
+  expect Fs.files["map.txt"] == "{corridor}\nlandmark 1,1 floor a rubber mat\n"
+  expect Stdout.out.ends_with("the map file.\nlandmark 2,1 sound 4 ticking clock\n")
+}

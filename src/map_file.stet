@@ -46,6 +46,13 @@ pub fn parse(text: Str) -> Level {
   level
 }
 
+pub fn landmark_line(landmark: Landmark) -> Text {
+  match landmark.feature {
+    :floor(texture) => "landmark {landmark.cell} floor {texture}"
+    :sound(sound) => "landmark {landmark.cell} sound {sound.volume} {sound.name}"
+  }
+}
+
 fn Draft.read_line(edit self, number: Int, line: Str) {
   if line.trim().strip_prefix("|") is some(row) { return @rows.push((number, row)) }
   if line.is_blank() or line.trim().starts_with("#") { return }

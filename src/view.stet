@@ -1,10 +1,12 @@
 // What the screen shows, and what each key does.
+import io
 import extra/term_ui as ui
 import extra/tui { Key, Run, Style }
 import ./app { App }
 import ./grid { Direction }
 import ./level { Feature, Sound }
 import ./map_view
+import ./saving
 import ./walk { Step, Walk }
 
 // The map leaves room for its own border and for the last step or two of the log.
@@ -20,7 +22,14 @@ const help: List<List<(Text, Text)>> = [
     ("w", "worst place"),
     ("d", "drop me"),
   ],
-  [("m", "map"), ("c", "confusion map"), ("l", "landmark"), ("u", "undo"), ("q", "quit")],
+  [
+    ("m", "map"),
+    ("c", "confusion map"),
+    ("l", "landmark"),
+    ("u", "undo"),
+    ("s", "save"),
+    ("q", "quit"),
+  ],
 ]
 
 const landmark_choices: List<(Char, Feature)> = [
@@ -39,7 +48,7 @@ table arrow_key(direction: Direction) -> Key {
 }
 
 // This runs again after every key or timer, so the state changes only inside a handler.
-pub fn show(edit app: App) {
+pub fn show(edit app: App, map_path: Path) {
   ui.intercept_keys(_ => {
     app.notice.clear()
     false
@@ -68,12 +77,12 @@ pub fn show(edit app: App) {
 
   summary(app)
   ui.label(app.notice, style: Style { color: :cyan, bold: true })
-  handle_keys(edit app)
+  handle_keys(edit app, map_path)
   for line in help { help_line(line) }
   if app.is_choosing_landmark { landmark_menu(edit app) }
 }
 
-fn handle_keys(edit app: App) {
+fn handle_keys(edit app: App, map_path: Path) {
   for direction in Direction.all {
     if ui.is_pressed(arrow_key(direction)) { app.go(direction) }
   }
@@ -94,7 +103,25 @@ fn handle_keys(edit app: App) {
   if ui.is_pressed(:char('n')) { app.start_here() }
   if ui.is_pressed(:char('d')) { app.drop_at(Random.below(app.walk.descriptions.size)) }
 
+  if ui.is_pressed(:char('s')) { save_landmarks(edit app, map_path) }
   if ui.is_pressed(:char('q')) { ui.quit() }
+}
+
+fn save_landmarks(edit app: App, map_path: Path) {
+  if app.unsaved_landmarks().is_empty() {
+    return app.notice.add("There's no new landmark to save.")
+  }
+
+  saving.save(map_path, app.level.value, app.unsaved_landmarks()) catch e {
+    app.notice = match e {
+      saving.MapChanged(_) => "Not saved: the map in the file has changed since it was loaded."
+      io.Error(problem) => "Not saved: {problem}"
+    }
+
+    return
+  }
+
+  app.mark_saved()
 }
 
 fn help_line(keys: [(Text, Text)]) {

@@ -1,4 +1,5 @@
 // A Session runs the view with no terminal.
+import system { FakeDisk, FakeLog }
 import ./map_file
 
 const cloister: Str = embed "../levels/cloister.txt"
@@ -6,6 +7,14 @@ const north = "\x1b[A"
 const south = "\x1b[B"
 const east = "\x1b[C"
 const west = "\x1b[D"
+
+fn disk_with_map() -> FakeDisk {
+  var disk = FakeDisk.new()
+  disk.files["map.txt"] = copy cloister.bytes
+  disk
+}
+
+with Fs, Disk, FileInfo, FileControl = disk_with_map(), Log = FakeLog.new()
 
 type Rig { app: App, session: ui.Session }
 
@@ -16,7 +25,9 @@ fn Rig.new(file: Str) -> Rig {
 // Returns the text on the screen after these keys are typed.
 fn Rig.press(edit self, keys: Str) -> ignorable Text {
   @session.send_keys(keys)
-  @session.render((edit provider) => with ui.View = edit provider { show(edit @app) }).text()
+  @session
+    .render((edit provider) => with ui.View = edit provider { show(edit @app, "map.txt") })
+    .text()
 }
 
 test "each step gets a description and a count of the places that fit" {
@@ -148,6 +159,16 @@ test "the log scrolls up, and comes back for the next step" {
   expect not rig.press((east + west).repeat(15)).contains("0 start")
   expect rig.press("\x1b[5~\x1b[5~").contains("0 start")
   expect rig.press(east).contains("31 east")
+}
+
+test "s saves each landmark once, and says if it couldn't" {
+  run_as_written()
+  var rig = Rig.new(cloister)
+  expect rig.press("l4s").contains("Saved 1 landmark")
+    and rig.press("s").contains("no new landmark")
+  expect Fs.files["map.txt"] == "{cloister}landmark 5,6 floor a rubber mat\n"
+  Fs.free_bytes = 0
+  expect rig.press("l1s").contains("Not saved") and rig.app.unsaved_landmarks().size == 1
 }
 
 test "a map that's larger than the screen scrolls to the walker" {
