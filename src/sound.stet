@@ -1,22 +1,75 @@
 // How a sound travels through a level.
-import ./grid { Cell, Direction }
+part sound_routes
+
+import ./grid { Cell, Direction, opposite }
 import ./level { Level, Muffling, Volume }
 
 // Returns the volume at each place where the sound can be heard. That's the volume of the loudest
 // route from any of the sources.
 pub fn spread(level: Level, sources: Map<Cell, Volume>) -> Map<Cell, Volume> {
+  // No route is louder than what's heard, and some route is exactly that loud.
+  claim every cell: Cell, route: List<Direction> {
+    arriving(level, sources, cell, route) <= heard(result, cell)
+  }
+
+  claim every cell: Cell {
+    arriving(level, sources, cell, loudest_route(level, sources, result, cell))
+      == heard(result, cell)
+  }
+
+  // Nothing is ever heard inside a wall.
+  claim every cell, _ in result { sources.has(cell) or is_open(level, cell) }
+
   var volumes = copy sources, waiting = Heap<(Volume, Cell)>()
-  for cell, volume in sources { waiting.push((volume, cell), is_louder) }
+  for cell, volume in sources {
+    invariant every source, _ in sources {
+      _rest.has(source) or is_waiting(waiting.items(), source)
+    }
+
+    waiting.push((volume, cell), is_louder)
+  }
 
   while waiting.pop(is_louder) is some((_, cell)) {
+    invariant every source, volume in sources { heard(volumes, source) >= volume }
+    invariant every place: Cell {
+      has_spread(level, volumes, place) or is_waiting(waiting.items(), place)
+    }
+
+    invariant every place: Cell { is_explained(level, sources, volumes, place) }
+
     onward = passed_on(level, volumes, cell) else continue
-    for direction in Direction.all {
+    for done, direction in Direction.all {
+      invariant onward == leaving(level, volumes, cell)
+      invariant every source, volume in sources { heard(volumes, source) >= volume }
+      invariant every place: Cell {
+        place == cell or has_spread(level, volumes, place) or is_waiting(waiting.items(), place)
+      }
+
+      invariant every place: Cell { is_explained(level, sources, volumes, place) }
+      invariant every way: Direction {
+        if Int(way) < done { has_spread_toward(level, volumes, cell, way) }
+      }
+
       next = cell.next(direction) else continue
       if carries_sound(level, next) and onward > (volumes.get(next) else 0) {
         volumes[next] = onward
         waiting.push((onward, next), is_louder)
       }
     }
+  }
+
+  prove every cell: Cell, route: List<Direction> {
+    arriving(level, sources, cell, route) <= heard(volumes, cell)
+  } by {
+    no_route_is_louder(level, sources, volumes, cell, route)
+  }
+
+  prove every cell: Cell {
+    arriving(level, sources, cell, loudest_route(level, sources, volumes, cell))
+      == heard(volumes, cell)
+  } by {
+    some_route_is_as_loud(level, sources, volumes, cell)
+    no_route_is_louder(level, sources, volumes, cell, loudest_route(level, sources, volumes, cell))
   }
 
   volumes

@@ -29,6 +29,12 @@ pub type Walk {
   claim every cell: Cell {
     @candidates.has(cell) == fits(@descriptions.value, @steps, cell)
   }
+  claim @steps[@steps.size - 1].candidate_count == @candidates.size
+  // Each step is told its own place's description, and is one move on from the step before.
+  claim every step in @steps { @descriptions.get(step.cell) == step.description }
+  claim every i in 1..@steps.size {
+    @steps[i].direction is some(direction) and @steps[i - 1].cell.next(direction) == @steps[i].cell
+  }
 
 // Whether someone who made these moves and ended at `cell` would have been told the same words all
 // the way. It doesn't look at where the walker really was.
@@ -43,11 +49,15 @@ spec fn fits(descriptions: Map<Cell, Text>, steps: [Step], cell: Cell) -> Bool {
 pub fn Walk.new(descriptions: Descriptions, start: Cell) -> Walk {
   require descriptions.has(start)
   claim result.steps.size == 1 and result.last().cell == start and result.last().direction is none
-  claim result.last().description == descriptions.value[start]
+  claim identical(result.descriptions, descriptions)
 
   description = descriptions.value[start]
   var candidates = Set<Cell>()
   for cell, words in descriptions.value {
+    invariant every place: Cell {
+      candidates.has(place) == (descriptions.get(place) == description and not _rest.has(place))
+    }
+
     if words == description { candidates.add(cell) }
   }
 
@@ -70,13 +80,12 @@ pub fn Walk.last(self) -> read Step { @steps[@steps.size - 1] }
 // description already said which ways are blocked.
 pub fn Walk.go(edit self, direction: Direction) -> Bool {
   claim result == (old @last().cell.next(direction) is some(cell) and @descriptions.has(cell))
+  claim identical(@descriptions, old @descriptions)
   claim if not result { identical(self, old self) }
   claim if result {
     @steps == old @steps + [@last()]
       and @last().direction == direction
       and @last().cell == old @last().cell.next(direction)
-      and @last().description == @descriptions.get(@last().cell)
-      and @last().candidate_count == @candidates.size
   }
 
   cell = @last().cell.next(direction) else return false
@@ -91,9 +100,20 @@ pub fn Walk.go(edit self, direction: Direction) -> Bool {
 // Takes the first `count` steps again, and gets these descriptions for them.
 pub fn Walk.retraced(self, descriptions: Descriptions, count: Size) -> Walk {
   require 1 <= count <= @steps.size
+  claim identical(result.descriptions, descriptions)
+
+  // A replay stands in the very same places.
+  claim result.steps.size == count
+  claim every i in 0..count { result.steps[i].cell == @steps[i].cell }
 
   var again = Walk.new(descriptions, @steps[0].cell)
-  for number in 1..count { again.repeat(@steps[number]) }
+  for number in 1..count {
+    invariant again.steps.size == number and identical(again.descriptions, descriptions)
+    invariant every i in 0..number { again.steps[i].cell == @steps[i].cell }
+
+    again.repeat(@steps[number])
+  }
+
   again
 }
 
