@@ -1,7 +1,7 @@
 // How a sound travels through a level.
 part sound_routes
 
-import ./grid { Cell, Direction, opposite }
+import ./grid { Cell, Direction }
 import ./level { Level, Muffling, Volume }
 
 // Returns the volume at each place where the sound can be heard. That's the volume of the loudest

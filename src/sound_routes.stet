@@ -112,8 +112,6 @@ proof fn no_route_is_louder(
 
   if route.first() is some(direction) and cell.next(direction) is some(next) {
     no_route_is_louder(level, sources, volumes, next, route[1..])
-    prove has_spread(level, volumes, next)
-    prove has_spread_toward(level, volumes, next, opposite(direction))
   }
 }
 
@@ -127,8 +125,6 @@ proof fn some_route_is_as_loud(
   claim arriving(level, sources, cell, loudest_route(level, sources, volumes, cell))
     >= heard(volumes, cell)
   decreases Int.max_value() - heard(volumes, cell)
-
-  prove is_explained(level, sources, volumes, cell)
 
   if cell.next(way_in(level, volumes, cell)) is some(next)
       and heard(volumes, next) > heard(volumes, cell) {
