@@ -113,14 +113,21 @@ table feel(piece: Piece, location: Str) -> Str {
   :railing                         | _           => "railing"
 }
 
+// The impressions at each place where a player can stand.
+pub type Facts = Map<Place, List<Text>>
+
+pub fn World.facts(self) -> Facts {
+  Map.of(places().filter(place => @can_stand(place)), place => (place, @impressions(place)))
+}
+
 // Returns where the moves end, and what's noticed on the way, including any bumps.
-pub fn World.experience(self, start: Place, moves: [Text]) -> (Place, List<List<Text>>) {
-  var place = start, noticed: List<List<Text>> = [@impressions(start)]
+pub fn experience(facts: Facts, start: Place, moves: [Text]) -> (Place, List<List<Text>>) {
+  var place = start, noticed: List<List<Text>> = [facts[start]]
   for move in moves {
     (_, east, south) = compass.first_where(point => point.0 == move) else panic("no such move")
     next = (place.0 + east, place.1 + south)
-    if @can_stand(next) { place = next }
-    noticed.push(if place == next { @impressions(place) } else { ["bump"] })
+    if facts.has(next) { place = next }
+    noticed.push(if place == next { facts[place] } else { ["bump"] })
   }
 
   (place, noticed)

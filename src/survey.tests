@@ -22,7 +22,7 @@ test "a level of one place has no confusion" {
 
 // Walks two players in step, in every direction at once. Returns the first number of steps after
 // which they can be told different things.
-fn steps_to_tell_apart(facts: Map<Place, List<Text>>, a: Place, b: Place) -> Size? {
+fn steps_to_tell_apart(facts: model.Facts, a: Place, b: Place) -> Size? {
   var pairs = Set.of([(a, b)])
   for steps in 0..=facts.size {
     if pairs.any(pair => facts[pair.0] != facts[pair.1]) { return steps }
@@ -38,8 +38,8 @@ fn steps_to_tell_apart(facts: Map<Place, List<Text>>, a: Place, b: Place) -> Siz
 }
 
 fn expect_agreement(world: World) {
-  places = model.places().filter(place => world.can_stand(place))
-  facts = Map.of(places, place => (place, world.impressions(place)))
+  facts = world.facts()
+  places = facts.keys()
   found = survey_of(world.file())
   for place in places {
     needed =

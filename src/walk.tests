@@ -36,18 +36,19 @@ test "the candidates match trying the same keys from every start" (
   keys: List<Direction>,
 ) {
   moves = keys.first_items(8)
-  starts = model.places().filter(place => world.can_stand(place))
+  facts = world.facts()
+  starts = facts.keys()
   (column, row) = starts[start % starts.size]
   var walk = start_at(world.file(), column, row)
   for move in moves { _ = walk.go(move) }
 
   names: List<Text> = moves.map(move => "{move.name}")
-  (end, noticed) = world.experience((column, row), names)
+  (end, noticed) = model.experience(facts, (column, row), names)
   expect walk.last().cell == Cell { column: end.0, row: end.1 }
 
   var expected = Set<Cell>()
   for other in starts {
-    (other_end, other_noticed) = world.experience(other, names)
+    (other_end, other_noticed) = model.experience(facts, other, names)
     if other_noticed == noticed { expected.add(Cell { column: other_end.0, row: other_end.1 }) }
   }
 
@@ -69,7 +70,8 @@ test "the longest confusion matches trying every stretch from every other place"
   start: u8,
   keys: List<Direction>,
 ) {
-  starts = model.places().filter(place => world.can_stand(place))
+  facts = world.facts()
+  starts = facts.keys()
   (column, row) = starts[start % starts.size]
   var walk = start_at(world.file(), column, row)
   for move in keys.first_items(6) { _ = walk.go(move) }
@@ -81,9 +83,9 @@ test "the longest confusion matches trying every stretch from every other place"
       moves = walk.steps[first + 1..last + 1]
         .filter_map(step => step.direction)
         .map(move => "{move.name}")
-      (end, noticed) = world.experience((from.column, from.row), moves)
+      (end, noticed) = model.experience(facts, (from.column, from.row), moves)
       if last - first + 1 > longest and starts.any(other => {
-        (other_end, other_noticed) = world.experience(other, moves)
+        (other_end, other_noticed) = model.experience(facts, other, moves)
         other_end != end and other_noticed == noticed
       }) {
         (expected, longest) = ((first, last), last - first + 1)
