@@ -12,4 +12,18 @@
 4. A sound reaches me only along an open route, and each closed door on the way takes off exactly its stated amount.
 5. A replay takes the very same steps, so any difference comes from my landmark.
 6. While the map is hidden, nothing on the screen gives away where I am.
-7. My map file is never damaged, and a landmark is never lost without my being told.
+7. My map file is never damaged, and when I quit I'm given any landmark that I haven't saved.
+
+## Other rules
+- A bump isn't a step, and rules no candidate out, since the description already said which ways are blocked.
+- A description gives the floor, what's directly north, east, south and west, and every sound that can be heard, in order of name.
+- Sound travels in those four directions too. It's heard from the way that its loudest route arrives, and routes that tie are all named.
+- Sources that share a name are one sound, and the louder masks the quieter. So a second landmark of one kind can make things worse.
+- Someone standing in a closed door hears both sides unmuffled. The floor of any doorway is "a threshold".
+- Capitals count in a name, but spacing and the way that an accent is encoded don't.
+- A walk's longest confusion is its longest run of descriptions that the same moves would give somewhere else. It can come after the candidates are down to one, and the earliest wins a tie.
+- The confusion map gives a lower bound: ruling out several look-alikes on one walk can take longer.
+- In a replay, an arrow only skips to the end. Choosing a landmark pauses the replay.
+- Of several floor landmarks at one place, the last is the one that's felt.
+- A save is refused if the file's tiles have changed since it was loaded, or it's no longer a valid map.
+- Walks aren't saved. If the terminal is closed or the program is killed, unsaved landmarks are lost too.

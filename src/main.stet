@@ -32,7 +32,7 @@ fn run_on_screen(edit app: App, path: Path) -> ui.Ending {
   ending
 }
 
-// However the program ends, the designer can still paste these lines into her map.
+// After a quit, Ctrl-C or a signal, the designer can still paste these lines into her map.
 fn print_unsaved(app: App) {
   if app.unsaved_landmarks().is_empty() { return }
   Console.print("# These landmarks weren't saved. To keep them, add these lines to the map file.")
