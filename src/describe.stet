@@ -60,12 +60,13 @@ fn sounds_by_place(level: Level) -> Map<Cell, Text> {
   sources = level.sources()
   var heard = Map<Cell, Text>()
   for name in sources.keys().sorted() {
-    volumes = sound.spread(level, sources[name])
+    origins = sources[name]
+    volumes = sound.spread(level, origins)
     for cell, volume in volumes {
-      directions = sound.directions_heard(level, volumes, cell)
+      ways = bearings(origins.get(cell) == volume, sound.directions_heard(level, volumes, cell))
       edit phrases = heard.get_or_insert(cell, "")
       if not phrases.is_empty() { phrases.add("; ") }
-      phrases.add("{name} {loudness(volume)} {listed(directions)}")
+      phrases.add("{name} {loudness(volume)} {ways}")
     }
   }
 
@@ -78,8 +79,18 @@ table loudness(volume: Volume) -> Str {
   else  => "loud"
 }
 
+// A landmark overhead can tie with a louder source that's farther off, and then both are named.
+fn bearings(is_here: Bool, directions: [Direction]) -> Text {
+  if not is_here { return listed(directions) }
+  match directions.size {
+    0 => "here"
+    1 => "here and {listed(directions)}"
+    else => "here, {listed(directions)}"
+  }
+}
+
 fn listed(directions: [Direction]) -> Text {
-  last = directions.last() else return "here"
+  last = directions.last() else return ""
   others = directions[..directions.size - 1].map(direction => direction.name)
   if others.is_empty() { last.name } else { "{others.join(", ")} and {last.name}" }
 }

@@ -61,3 +61,13 @@ test "a sound landmark is heard like any other source, and blocks nothing" {
   expect described(rows, 4, 1).ends_with("Sound: bell faint west.")
   expect described(rows, 5, 1).ends_with("Sound: bell faint west.")
 }
+
+test "a landmark overhead is named along with any route that's exactly as loud" {
+  (map, volume, ending) = each(
+    ("F...", 9, "fountain loud here."),
+    ("F...", 8, "fountain loud here and west."),
+    ("F...", 7, "fountain loud west."),
+    ("F...F", 8, "fountain loud here, east and west."),
+  )
+  expect described(["{map}\nlandmark 3,1 sound {volume} fountain"], 3, 1).ends_with(ending)
+}

@@ -75,7 +75,7 @@ pub fn spread(level: Level, sources: Map<Cell, Volume>) -> Map<Cell, Volume> {
   volumes
 }
 
-// Returns the directions in which the loudest routes to `cell` lie. There are none at a source.
+// Returns the directions in which the loudest routes to `cell` lie.
 pub fn directions_heard(level: Level, volumes: Map<Cell, Volume>, cell: Cell) -> List<Direction> {
   volume = volumes.get(cell) else return []
   Direction.all.filter(
