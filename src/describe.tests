@@ -36,15 +36,38 @@ test "routes that are equally loud are all named" {
   expect described(["F...F"], 3, 1).ends_with("fountain loud east and west.")
 }
 
-test "two places get the same words exactly when they feel and sound the same" (world: World) {
+fn expect_agreement(world: World) {
   descriptions = all_places(map_file.parse(world.file()))
-  places = model.places().filter(place => world.can_stand(place))
-  expect descriptions.keys().map(cell => (Int(cell.column), Int(cell.row))) == places
+  expect descriptions.map((cell, words) => ((Int(cell.column), Int(cell.row)), words))
+    == world.facts().map((place, words) => (place, words))
+}
 
-  words = descriptions.values()
-  facts = places.map(place => world.impressions(place))
-  for a in 0..places.size {
-    for b in 0..a { expect (words[a] == words[b]) == (facts[a] == facts[b]) }
+test "every place gets the very words that the model gives it" (seed: Int) {
+  expect_agreement(World.drawn(seed))
+}
+
+test "and so it does with two landmarks anywhere around a door" {
+  pieces: Map<model.Place, model.Piece> = Map.of_pairs([
+    ((1, 1), :fixture("fountain", 9)),
+    ((2, 1), :floor("stone")),
+    ((3, 1), :closed_door(each(0, 1, 3, 9))),
+    ((4, 1), :floor("stone")),
+    ((5, 1), :open_door),
+    ((6, 1), :floor("gravel")),
+  ])
+
+  marks: List<model.Mark> = [
+    :floor("gravel"),
+    :floor("stone"),
+    :sound("railing", 5),
+    :sound("fountain", 7),
+    :sound("fountain", 4),
+  ]
+  landmarks = [2, 3, 4, 5, 6].flat_map(column => marks.map(mark => ((column, 1), mark)))
+  for first in landmarks {
+    for second in landmarks {
+      expect_agreement(World { columns: 6, rows: 1, pieces, landmarks: [first, second] })
+    }
   }
 }
 

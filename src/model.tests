@@ -1,19 +1,8 @@
 // Small generated levels, and a slow, plain model of the rules that shares no code with the
 // program.
+import random
 
-pub table Piece | symbol: Str | sound: Str | volume: Int | muffling: Int {
-  stone         | "."         | ""         | 0           | 0
-  more_stone    | ":"         | ""         | 0           | 0
-  gravel        | ","         | ""         | 0           | 0
-  wall          | "#"         | ""         | 0           | 0
-  open_door     | "/"         | ""         | 0           | 0
-  thin_door     | "+"         | ""         | 0           | 1
-  thick_door    | "="         | ""         | 0           | 4
-  fountain      | "F"         | "fountain" | 10          | 0
-  low_fountain  | "f"         | "fountain" | 5           | 0
-  railing       | "R"         | "railing"  | 3           | 0
-}
-
+// For maps that are drawn by hand.
 pub const legend = """
   floor . stone
   floor : stone
@@ -29,11 +18,21 @@ pub const legend = """
 
 // A column and a row.
 pub type Place = (Int, Int)
-pub type Column = Int where 1 <= it <= 6
-pub type Row = Int where 1 <= it <= 4
 
-// A stone floor with some pieces on it. Its corner at 1,1 is always stone.
-pub data World { pieces: List<(Column, Row, Piece)> }
+pub type Piece = floor(Text) | wall | gap | open_door | closed_door(Int) | fixture(Text, Int)
+pub type Mark = floor(Text) | sound(Text, Int)
+
+pub data World {
+  columns: Int,
+  rows: Int,
+  pieces: Map<Place, Piece>,
+  landmarks: List<(Place, Mark)> = [],
+}
+
+// These are in the order that they're told in. Fixtures and landmarks draw on the same few names,
+// and so do floors, so that they often share one.
+pub const sounds: List<Text> = ["Tower bell", "fountain", "fountain 2", "railing"]
+const textures: List<Text> = ["stone", "gravel", "a threshold"]
 
 pub const compass: List<(Text, Int, Int)> = [
   ("north", 0, -1),
@@ -42,92 +41,231 @@ pub const compass: List<(Text, Int, Int)> = [
   ("west", -1, 0),
 ]
 
-pub fn places() -> List<Place> { List.filled_by(24, i => (i % 6 + 1, i / 6 + 1)) }
-
-pub fn World.at(self, place: Place) -> Piece {
-  if not (1 <= place.0 <= 6 and 1 <= place.1 <= 4) { return :wall }
-  if place == (1, 1) { return :stone }
-  found = @pieces.last_where(piece => piece.0 == place.0 and piece.1 == place.1) else return :stone
-  found.2
-}
-
-pub fn World.file(self) -> Text {
-  var text = "{legend}"
-  for place in places() {
-    if place.0 == 1 { text.add("\n|") }
-    text.add(@at(place).symbol)
+// Draws a level of up to this size. Some are bare and some are mazes, since those have the most
+// look-alikes. There's always somewhere to stand at 1,1.
+pub fn World.drawn(seed: Int, max_columns: Int = 9, max_rows: Int = 6) -> World {
+  var rng = random.new(seed)
+  var world = World {
+    columns: 1 + rng.below(max_columns),
+    rows: 1 + rng.below(max_rows),
+    pieces: Map(),
   }
 
-  text
+  (wall_percent, clutter_percent) = ([0, 15, 35][rng.below(3)], [0, 10, 40][rng.below(3)])
+  for place in world.places() {
+    world.pieces[place] = if place != (1, 1) and rng.below(100) < wall_percent {
+      if rng.below(4) == 0 { :gap } else { :wall }
+    } else if place != (1, 1) and rng.below(100) < clutter_percent {
+      drawn_piece(edit rng)
+    } else {
+      :floor("stone")
+    }
+  }
+
+  standing = world.places().filter(place => world.can_stand(place))
+  for _ in 0..rng.below(5) {
+    mark: Mark = if rng.below(3) == 0 {
+      :floor(pick(edit rng, textures))
+    } else {
+      :sound(pick(edit rng, sounds), 1 + rng.below(12))
+    }
+
+    world.landmarks.push((standing[rng.below(standing.size)], mark))
+  }
+
+  world
 }
 
-// Tries every route from the place to a source. Returns 0 if the sound can't be heard.
-pub fn World.volume(self, sound: Str, place: Place) -> Int { @loudest_route(sound, [place], 0) }
+fn drawn_piece(edit rng: random.Rng) -> Piece {
+  match rng.below(6) {
+    0 => :floor(pick(edit rng, textures))
+    1 => :open_door
+    2 | 3 => :closed_door(rng.below(9))
+    else => :fixture(pick(edit rng, sounds), 1 + rng.below(12))
+  }
+}
+
+fn pick(edit rng: random.Rng, names: [Text]) -> Text { names[rng.below(names.size)] }
+
+// Puts a copy of the level to its east, beyond a wall, so that every place has a look-alike.
+pub fn World.doubled(self) -> World {
+  shift = @columns + 1
+  var both = World { ..self, columns: @columns + shift }
+  for (column, row), piece in @pieces { both.pieces[(column + shift, row)] = piece }
+  for ((column, row), mark) in @landmarks { both.landmarks.push(((column + shift, row), mark)) }
+  both
+}
+
+pub fn World.places(self) -> List<Place> {
+  List.filled_by(@columns * @rows, i => (i % @columns + 1, i / @columns + 1))
+}
+
+fn World.at(self, place: Place) -> Piece { @pieces.get(place) else :wall }
+
+pub fn World.can_stand(self, place: Place) -> Bool {
+  @at(place) is not (:wall | :gap | :fixture(_, _))
+}
+
+// Each piece gets a symbol of its own, so that equal pieces never share one.
+pub fn World.file(self) -> Text {
+  var legend_lines = "", drawing = ""
+  for number, place in @places() {
+    symbol = "{Char.of(u32(0x400 + number)) else panic("it's a Cyrillic letter")}"
+    if place.0 == 1 { drawing.add("\n|") }
+    drawing.add(match @at(place) {
+      :wall => "#"
+      :gap => " "
+      else => symbol
+    })
+
+    legend_lines.add(match @at(place) {
+      :wall | :gap => ""
+      :floor(texture) => "floor {symbol} {texture}\n"
+      :open_door => "door {symbol} open\n"
+      :closed_door(amount) => "door {symbol} closed {amount}\n"
+      :fixture(name, volume) => "sound {symbol} {volume} {name}\n"
+    })
+  }
+
+  for ((column, row), mark) in @landmarks {
+    drawing.add(match mark {
+      :floor(texture) => "\nlandmark {column},{row} floor {texture}"
+      :sound(name, volume) => "\nlandmark {column},{row} sound {volume} {name}"
+    })
+  }
+
+  legend_lines + drawing
+}
+
+// The volume of the loudest thing with this name that's at the place itself, or 0.
+fn World.made_at(self, sound: Str, place: Place) -> Int {
+  var loudest = if @at(place) is :fixture(name, volume) and name == sound { volume } else { 0 }
+  for (spot, mark) in @landmarks {
+    if spot == place and mark is :sound(name, volume) and name == sound {
+      loudest = max(loudest, volume)
+    }
+  }
+
+  loudest
+}
+
+fn World.loss_leaving(self, place: Place) -> Int {
+  if @at(place) is :closed_door(amount) { 1 + amount } else { 1 }
+}
+
+// Tries every route from the place to a source, so it's only for the smallest levels. Returns 0 if
+// the sound can't be heard.
+pub fn World.volume_by_routes(self, sound: Str, place: Place) -> Int {
+  @loudest_route(sound, [place], 0)
+}
 
 fn World.loudest_route(self, sound: Str, route: [Place], loss: Int) -> Int {
   end = route[route.size - 1]
-  if @at(end) == :wall or loss >= 10 { return 0 }
-  var best = if @at(end).sound == sound { max(@at(end).volume - loss, 0) } else { 0 }
+  if @at(end) is :wall | :gap or loss >= 12 { return 0 }
+  var best = max(@made_at(sound, end) - loss, 0)
   for (_, east, south) in compass {
     next = (end.0 + east, end.1 + south)
     if route.has(next) { continue }
-    best = max(best, @loudest_route(sound, route + [next], loss + 1 + @at(next).muffling))
+    best = max(best, @loudest_route(sound, route + [next], loss + @loss_leaving(next)))
   }
 
   best
 }
 
-pub fn World.can_stand(self, place: Place) -> Bool {
-  @at(place) != :wall and @at(place).sound == ""
-}
-
-// What a player is told at a place, as facts and not as sentences.
-pub fn World.impressions(self, place: Place) -> List<Text> {
-  var facts: List<Text> = [feel(@at(place), "underfoot")]
-  for (name, east, south) in compass {
-    facts.push("{feel(@at((place.0 + east, place.1 + south)), "beside")} {name}")
-  }
-
-  for sound in ["fountain", "railing"] {
-    volume = @volume(sound, place)
-    if volume == 0 { continue }
-    facts.push("{sound} {min(volume / 4, 2)}")
-    for (name, east, south) in compass {
-      next = (place.0 + east, place.1 + south)
-      if @volume(sound, next) - 1 - @at(next).muffling == volume { facts.push("{sound} {name}") }
+// Lets every place listen to its neighbors until nothing gets any louder.
+fn World.volumes(self, sound: Str) -> Map<Place, Int> {
+  open = @places().filter(place => @at(place) is not (:wall | :gap))
+  var volumes = Map.of(open, place => (place, @made_at(sound, place)))
+  loop {
+    earlier = copy volumes
+    for place in open {
+      for (_, east, south) in compass {
+        volumes[place] = max(volumes[place], @passed_on(volumes, (place.0 + east, place.1 + south)))
+      }
     }
+
+    if volumes == earlier { return volumes }
   }
-
-  facts
 }
 
-table feel(piece: Piece, location: Str) -> Str {
-  :stone or :more_stone            | "underfoot" => "stone"
-  :gravel                          | "underfoot" => "gravel"
-  _                                | "underfoot" => "threshold"
-  :stone or :more_stone or :gravel | _           => "nothing"
-  :wall                            | _           => "wall"
-  :open_door                       | _           => "open door"
-  :thin_door or :thick_door        | _           => "closed door"
-  :fountain or :low_fountain       | _           => "fountain"
-  :railing                         | _           => "railing"
+fn World.passed_on(self, volumes: Map<Place, Int>, place: Place) -> Int {
+  (volumes.get(place) else 0) - @loss_leaving(place)
 }
 
-// The impressions at each place where a player can stand.
-pub type Facts = Map<Place, List<Text>>
+// The very words that a player is told at each place where she can stand.
+pub type Facts = Map<Place, Text>
 
 pub fn World.facts(self) -> Facts {
-  Map.of(places().filter(place => @can_stand(place)), place => (place, @impressions(place)))
+  volumes = sounds.map(sound => @volumes(sound))
+  Map.of(@places().filter(place => @can_stand(place)), place => {
+    (place, "On {@underfoot(place)}. {@beside(place)}{@heard(volumes, place)}")
+  })
+}
+
+fn World.underfoot(self, place: Place) -> Text {
+  for (spot, mark) in @landmarks.reversed() {
+    if spot == place and mark is :floor(texture) { return texture }
+  }
+
+  if @at(place) is :floor(texture) { texture } else { "a threshold" }
+}
+
+fn World.beside(self, place: Place) -> Text {
+  around = compass.map(((way, east, south)) => (way, feel(@at((place.0 + east, place.1 + south)))))
+  var words = ""
+  for heading in ["Touch", "Door"] {
+    var phrases = List<Text>()
+    for (_, thing) in around {
+      ways = around.filter(other => other.1 == thing).map(other => other.0)
+      if thing.0 == heading { phrases.push_unique("{thing.1} {in_english(ways)}") }
+    }
+
+    if not phrases.is_empty() { words.add("{heading}: {phrases.join("; ")}. ") }
+  }
+
+  words
+}
+
+// Returns the heading that a piece is told under, and its name there.
+fn feel(piece: Piece) -> (Text, Text) {
+  match piece {
+    :floor(_) => ("", "")
+    :wall | :gap => ("Touch", "wall")
+    :fixture(name, _) => ("Touch", name)
+    :open_door => ("Door", "open")
+    :closed_door(_) => ("Door", "closed")
+  }
+}
+
+fn World.heard(self, volumes: [Map<Place, Int>], place: Place) -> Text {
+  var phrases = List<Text>()
+  for number, sound in sounds {
+    volume = volumes[number][place]
+    if volume == 0 { continue }
+    var ways: List<Text> = if @made_at(sound, place) == volume { ["here"] } else { [] }
+    for (way, east, south) in compass {
+      if @passed_on(volumes[number], (place.0 + east, place.1 + south)) == volume { ways.push(way) }
+    }
+
+    phrases.push("{sound} {["faint", "clear", "loud"][min(volume / 4, 2)]} {in_english(ways)}")
+  }
+
+  if phrases.is_empty() { "Silence." } else { "Sound: {phrases.join("; ")}." }
+}
+
+fn in_english(words: [Text]) -> Text {
+  (others, some(last)) = words.join(",").cut_last(',') else return words[0]
+  "{others.replace(",", ", ")} and {last}"
 }
 
 // Returns where the moves end, and what's noticed on the way, including any bumps.
-pub fn experience(facts: Facts, start: Place, moves: [Text]) -> (Place, List<List<Text>>) {
-  var place = start, noticed: List<List<Text>> = [facts[start]]
+pub fn experience(facts: Facts, start: Place, moves: [Text]) -> (Place, List<Text>) {
+  var place = start, noticed: List<Text> = [facts[start]]
   for move in moves {
     (_, east, south) = compass.first_where(point => point.0 == move) else panic("no such move")
     next = (place.0 + east, place.1 + south)
     if facts.has(next) { place = next }
-    noticed.push(if place == next { facts[place] } else { ["bump"] })
+    noticed.push(if place == next { facts[place] } else { "bump" })
   }
 
   (place, noticed)

@@ -49,12 +49,14 @@ test "the largest numbers don't overflow" {
   expect spread(level, level.sources()["bell"]).values() == [most, most - 1, most - 2]
 }
 
-test "the volumes match a search of every route" (world: World) {
+test "the volumes match a search of every route" (seed: Int) {
+  world = World.drawn(seed, max_columns: 6, max_rows: 4)
   level = map_file.parse(world.file())
-  for name, sources in level.sources() {
-    volumes = spread(level, sources)
-    for (column, row) in model.places() {
-      expect (volumes.get(Cell { column, row }) else 0) == world.volume(name, (column, row))
+  for name in model.sounds {
+    volumes = spread(level, level.sources().get(name) else Map())
+    for (column, row) in world.places() {
+      expect (volumes.get(Cell { column, row }) else 0)
+        == world.volume_by_routes(name, (column, row))
     }
   }
 }

@@ -54,10 +54,25 @@ fn expect_agreement(world: World) {
   }
 }
 
-test "the survey matches comparing every pair of places" (world: World) { expect_agreement(world) }
+test "the survey matches comparing every pair of places" (seed: Int) {
+  expect_agreement(World.drawn(seed))
+}
 
-test "and so it does in mazes, which have more look-alikes" (
-  walls: List<(model.Column, model.Row)>,
+test "and so it does in mazes, which have more look-alikes" (seed: Int) {
+  var world = World { ..World.drawn(seed), landmarks: [] }
+  for place in world.places() {
+    world.pieces[place] = if world.can_stand(place) { :floor("stone") } else { :wall }
+  }
+
+  expect_agreement(world)
+}
+
+test "and in two copies of a level, with or without a way between them" (
+  seed: Int,
+  is_joined: Bool,
 ) {
-  expect_agreement(World { pieces: walls.map(((column, row)) => (column, row, model.Piece.wall)) })
+  single = World.drawn(seed, max_columns: 5, max_rows: 4)
+  var world = single.doubled()
+  if is_joined { world.pieces[(single.columns + 1, 1)] = :floor("stone") }
+  expect_agreement(world)
 }

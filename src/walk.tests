@@ -31,11 +31,12 @@ test "descriptions that differ by one letter aren't alike" {
 }
 
 test "the candidates match trying the same keys from every start" (
-  world: World,
+  seed: Int,
   start: u8,
   keys: List<Direction>,
 ) {
   moves = keys.first_items(8)
+  world = World.drawn(seed)
   facts = world.facts()
   starts = facts.keys()
   (column, row) = starts[start % starts.size]
@@ -66,10 +67,11 @@ test "the longest confusion can come after the walker was sure" {
 }
 
 test "the longest confusion matches trying every stretch from every other place" (
-  world: World,
+  seed: Int,
   start: u8,
   keys: List<Direction>,
 ) {
+  world = World.drawn(seed)
   facts = world.facts()
   starts = facts.keys()
   (column, row) = starts[start % starts.size]
