@@ -46,21 +46,77 @@ pub fn Level.terrain_beside(self, cell: Cell, direction: Direction) -> Terrain {
   @tiles.get(next)?.terrain else :wall
 }
 
-// Returns each sound's name, with the places that it comes from and its volume there.
-pub fn Level.sources(self) -> Map<Text, Map<Cell, Volume>> {
-  var sources = Map<Text, Map<Cell, Volume>>()
-  for cell, tile in @tiles {
-    if tile.terrain is :fixture(sound) {
-      sources.get_or_insert(sound.name, Map())[cell] = sound.volume
-    }
+// The volume of the fixture at `cell` if it has this name, or else 0.
+pub spec fn fixture_volume(tiles: Map<Cell, Tile>, name: Text, cell: Cell) -> Int {
+  if tiles.get(cell) is some(tile) and tile.terrain is :fixture(sound) and sound.name == name {
+    sound.volume
+  } else {
+    0
+  }
+}
+
+// The volume of the loudest landmark at `cell` that has this name, or else 0.
+pub spec fn landmark_volume(landmarks: [Landmark], name: Text, cell: Cell) -> Int {
+  claim result >= 0
+
+  last = landmarks.last() else return 0
+  others = landmark_volume(landmarks[..landmarks.size - 1], name, cell)
+  if last.cell == cell and last.feature is :sound(sound) and sound.name == name {
+    max(others, sound.volume)
+  } else {
+    others
+  }
+}
+
+// Each sound's name, with the places that it comes from and its volume there.
+pub type Sources = Map<Text, Map<Cell, Volume>>
+
+pub spec fn volume_in(sources: Sources, name: Text, cell: Cell) -> Int {
+  places = sources.get(name) else return 0
+  places.get(cell) else 0
+}
+
+pub fn Level.sources(self) -> Sources {
+  // No source is missed or made up, and of those that share a name and a place, the loudest counts.
+  claim every name: Text, cell: Cell {
+    volume_in(result, name, cell)
+      == max(fixture_volume(@tiles, name, cell), landmark_volume(@landmarks, name, cell))
   }
 
-  for landmark in @landmarks {
-    :sound(sound) = landmark.feature else continue
-    edit volume =
-      sources.get_or_insert(sound.name, Map()).get_or_insert(landmark.cell, sound.volume)
-    volume = max(volume, sound.volume)
+  var sources: Sources = Map()
+  for cell, tile in @tiles {
+    invariant every name: Text, place: Cell {
+      volume_in(sources, name, place)
+        == if _rest.has(place) { 0 } else { fixture_volume(@tiles, name, place) }
+    }
+
+    if tile.terrain is :fixture(sound) { add_source(edit sources, cell, sound) }
+  }
+
+  for done, landmark in @landmarks {
+    invariant every name: Text, place: Cell {
+      volume_in(sources, name, place) == max(
+        fixture_volume(@tiles, name, place),
+        landmark_volume(@landmarks[..done], name, place),
+      )
+    }
+
+    if landmark.feature is :sound(sound) { add_source(edit sources, landmark.cell, sound) }
   }
 
   sources
+}
+
+fn add_source(edit sources: Sources, cell: Cell, sound: Sound) {
+  claim every name: Text, place: Cell {
+    volume_in(sources, name, place)
+      == if name == sound.name and place == cell {
+        max(volume_in(old sources, name, place), sound.volume)
+      } else {
+        volume_in(old sources, name, place)
+      }
+  }
+
+  edit volume = sources.get_or_insert(sound.name, Map()).get_or_insert(cell, sound.volume)
+  volume = max(volume, sound.volume)
 }
