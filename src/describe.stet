@@ -4,7 +4,7 @@
 // that not even their order says more than the words do.
 import ./grid { Cell, Direction }
 import ./level { Level, Volume }
-import ./sound
+import ./sound { Hearing }
 
 // Returns the description of every place where the walker can stand.
 pub fn all_places(level: Level) -> Map<Cell, Text> {
@@ -62,11 +62,11 @@ fn sounds_by_place(level: Level) -> Map<Cell, Text> {
   for name in sources.keys().sorted() {
     origins = sources[name]
     volumes = sound.spread(level, origins)
-    for cell, volume in volumes {
-      ways = bearings(origins.get(cell) == volume, sound.directions_heard(level, volumes, cell))
+    for cell, _ in volumes {
+      hearing = sound.hearing(level, origins, volumes, cell) else continue
       edit phrases = heard.get_or_insert(cell, "")
       if not phrases.is_empty() { phrases.add("; ") }
-      phrases.add("{name} {loudness(volume)} {ways}")
+      phrases.add("{name} {loudness(hearing.volume)} {bearings(hearing)}")
     }
   }
 
@@ -79,9 +79,9 @@ table loudness(volume: Volume) -> Str {
   else  => "loud"
 }
 
-// A landmark overhead can tie with a louder source that's farther off, and then both are named.
-fn bearings(is_here: Bool, directions: [Direction]) -> Text {
-  if not is_here { return listed(directions) }
+fn bearings(hearing: Hearing) -> Text {
+  directions = hearing.directions
+  if not hearing.is_here { return listed(directions) }
   match directions.size {
     0 => "here"
     1 => "here and {listed(directions)}"

@@ -17,6 +17,8 @@ pub fn spread(level: Level, sources: Map<Cell, Volume>) -> Map<Cell, Volume> {
       == heard(result, cell)
   }
 
+  claim is_settled(level, sources, result)
+
   // Nothing is ever heard inside a wall.
   claim every cell, _ in result { sources.has(cell) or is_open(level, cell) }
 
@@ -75,12 +77,50 @@ pub fn spread(level: Level, sources: Map<Cell, Volume>) -> Map<Cell, Volume> {
   volumes
 }
 
-// Returns the directions in which the loudest routes to `cell` lie.
-pub fn directions_heard(level: Level, volumes: Map<Cell, Volume>, cell: Cell) -> List<Direction> {
-  volume = volumes.get(cell) else return []
-  Direction.all.filter(
+// How a sound is heard at one place. A landmark overhead can tie with a source that's farther off.
+pub data Hearing { volume: Volume, is_here: Bool, directions: List<Direction> }
+
+// `volumes` is what `spread` returned for these sources.
+pub fn hearing(
+  level: Level,
+  sources: Map<Cell, Volume>,
+  volumes: Map<Cell, Volume>,
+  cell: Cell,
+) -> Hearing? {
+  proved require is_settled(level, sources, volumes)
+
+  // It's as loud as the loudest route, and comes from the way of every route that's so loud.
+  claim every volume: Volume {
+    reaches(level, sources, cell, volume) == (result is some(found) and found.volume >= volume)
+  }
+
+  claim if result is some(found) and is_open(level, cell) {
+    found.is_here == is_loudest(level, sources, cell, [])
+      and found.directions
+        == Direction.all.filter(direction => comes_from(level, sources, cell, direction))
+  }
+
+  prove every volume: Volume {
+    reaches(level, sources, cell, volume) == (heard(volumes, cell) >= volume)
+  } by {
+    reaches_what_is_heard(level, sources, volumes, cell, volume)
+  }
+
+  volume = try volumes.get(cell)
+  proof loudest_is_what_is_heard(level, sources, volumes, cell, [])
+  prove every direction: Direction {
+    if is_open(level, cell) {
+      comes_from(level, sources, cell, direction) == is_fed_from(level, volumes, cell, direction)
+    }
+  } by {
+    comes_from_what_feeds_it(level, sources, volumes, cell, direction)
+  }
+
+  directions = Direction.all.filter(
     direction => cell.next(direction) is some(next) and passed_on(level, volumes, next) == volume
   )
+
+  Hearing { volume, is_here: sources.get(cell) == volume, directions }
 }
 
 // A door muffles a sound as it leaves the doorway, so someone who stands there, holding the door
