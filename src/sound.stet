@@ -18,6 +18,7 @@ pub fn spread(level: Level, sources: Map<Cell, Volume>) -> Map<Cell, Volume> {
   }
 
   claim is_settled(level, sources, result)
+  claim every cell: Cell { result.has(cell) == reaches(level, sources, cell, 1) }
 
   // Nothing is ever heard inside a wall.
   claim every cell, _ in result { sources.has(cell) or is_open(level, cell) }
@@ -72,6 +73,10 @@ pub fn spread(level: Level, sources: Map<Cell, Volume>) -> Map<Cell, Volume> {
   } by {
     some_route_is_as_loud(level, sources, volumes, cell)
     no_route_is_louder(level, sources, volumes, cell, loudest_route(level, sources, volumes, cell))
+  }
+
+  prove every cell: Cell { volumes.has(cell) == reaches(level, sources, cell, 1) } by {
+    reaches_what_is_heard(level, sources, volumes, cell, 1)
   }
 
   volumes
