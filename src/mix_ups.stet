@@ -8,9 +8,11 @@ import ./grid { Cell, Direction, opposite }
 pub data MixUp { twin: Cell, length: Size }
 
 // For each place that's like the walker's, how many descriptions in a row it has matched.
-pub type Tracker { lengths: Frozen<Map<Cell, Size>> }
+pub type Tracker { pub readonly lengths: Frozen<Map<Cell, Size>> }
 
 pub fn Tracker.new() -> Tracker { Tracker { lengths: Frozen.of(Map()) } }
+
+pub spec fn Tracker.length_at(self, cell: Cell) -> Int { @lengths.get(cell) else 0 }
 
 // Takes in a step to `here`, and returns the longest mix-up that ends with it.
 pub fn Tracker.follow(
@@ -19,9 +21,35 @@ pub fn Tracker.follow(
   direction: Direction?,
   here: Cell,
 ) -> MixUp? {
+  claim every twin: Cell {
+    @length_at(twin)
+      == if twin != here and descriptions.get(twin) == descriptions.get(here) {
+        (old self).length_behind(twin, direction) + 1
+      } else {
+        0
+      }
+  }
+
+  claim every twin: Cell { @length_at(twin) <= (result?.length else 0) }
+  claim if result is some(found) { found.length > 0 and found.length == @length_at(found.twin) }
+
   description = descriptions[here]
   var lengths = Map<Cell, Size>(), longest: MixUp? = none
   for twin, words in descriptions {
+    invariant every place: Cell {
+      (lengths.get(place) else 0)
+        == if place != here and descriptions.get(place) == description and not _rest.has(place) {
+          @length_behind(place, direction) + 1
+        } else {
+          0
+        }
+    }
+
+    invariant every place: Cell { (lengths.get(place) else 0) <= (longest?.length else 0) }
+    invariant if longest is some(found) {
+      found.length > 0 and lengths.get(found.twin) == found.length
+    }
+
     if twin == here or words != description { continue }
     length = @length_behind(twin, direction) + 1
     lengths[twin] = length
@@ -32,7 +60,7 @@ pub fn Tracker.follow(
   longest
 }
 
-fn Tracker.length_behind(self, cell: Cell, direction: Direction?) -> Size {
+pub fn Tracker.length_behind(self, cell: Cell, direction: Direction?) -> Size {
   moved = direction else return 0
   previous = cell.next(opposite(moved)) else return 0
   @lengths.get(previous) else 0

@@ -1,4 +1,6 @@
 // A walk through a level, and the places that a player who took it might be in.
+part walk_twins
+
 import ./grid { Cell, Direction, opposite }
 import ./mix_ups { MixUp, Tracker }
 
@@ -34,6 +36,12 @@ pub type Walk {
   claim every step in @steps { @descriptions.get(step.cell) == step.description }
   claim every i in 1..@steps.size {
     @steps[i].direction is some(direction) and @steps[i - 1].cell.next(direction) == @steps[i].cell
+  }
+  claim @steps[0].direction is none
+  // Each step has the longest mix-up that ends with it.
+  claim every i in 0..@steps.size { has_longest_mix_up(@descriptions.value, @steps[..i + 1]) }
+  claim every twin: Cell {
+    @tracker.length_at(twin) == matched(@descriptions.value, @steps, twin)
   }
 
 // Whether someone who made these moves and ended at `cell` would have been told the same words all
@@ -161,6 +169,29 @@ pub fn Walk.steps_until_sure(self) -> Size? { @steps.find_where(step => step.can
 // Returns where confusion lasts longest, or none if no place on the walk has a look-alike. The
 // earliest wins a tie.
 pub fn Walk.longest_confusion(self) -> Stretch? {
+  // Its twins are a real walk somewhere else, which is told the same words.
+  claim if result is some(stretch) {
+    @is_mistakable(stretch.first, stretch.twins)
+      and stretch.last + 1 == stretch.first + stretch.twins.size
+  }
+
+  // No such walk is longer, or is as long and begins earlier.
+  claim every first: Size, twins: List<Cell> {
+    if @is_mistakable(first, twins) {
+      result is some(stretch)
+        and twins.size <= stretch.twins.size
+        and (twins.size < stretch.twins.size or first >= stretch.first)
+    }
+  }
+
+  prove every first: Size, twins: List<Cell> {
+    if @is_mistakable(first, twins) {
+      (@steps[first + twins.size - 1].mix_up?.length else 0) >= twins.size
+    }
+  } by {
+    twins_are_matched(self, first, twins)
+  }
+
   last = try @steps.find_max_by(step => step.mix_up?.length else 0)
   end = @steps[last]
   mix_up = try end.mix_up
@@ -169,6 +200,12 @@ pub fn Walk.longest_confusion(self) -> Stretch? {
     column: step.cell.column + mix_up.twin.column - end.cell.column,
     row: step.cell.row + mix_up.twin.row - end.cell.row,
   })
+
+  prove every i in 0..twins.size {
+    @descriptions.get(twins[i]) == @steps[first + i].description
+  } by {
+    matches_go_back(self, last, mix_up.twin, first + i, twins[i])
+  }
 
   Stretch { first, last, twins }
 }
