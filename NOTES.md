@@ -23,6 +23,7 @@
 - Capitals count in a name, but spacing and the way that an accent is encoded don't.
 - A walk's longest confusion is its longest run of descriptions that the same moves would give somewhere else. It can come after the candidates are down to one, and the earliest wins a tie.
 - The confusion map gives a lower bound: ruling out several look-alikes on one walk can take longer.
+- `w` says how long a place's confusion lasts only while a map is showing.
 - In a replay, an arrow only skips to the end. Choosing a landmark pauses the replay.
 - Of several floor landmarks at one place, the last is the one that's felt.
 - A save is refused if the file's tiles have changed since it was loaded, or it's no longer a valid map.

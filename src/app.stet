@@ -92,7 +92,11 @@ pub fn App.visit_worst(edit self) {
   }
 
   cell = worst[@next_worst]
+
+  // Places that sound alike can differ in how long their confusion lasts, so that would be a clue.
   @notice = match @survey.confusion[cell] {
+    _ if @map_mode == :hidden =>
+      "You're at the next of the worst places. Press c to see how bad it is."
     :steps(steps) =>
       "From here, no walk makes you sure in under {steps.with_noun("step", "steps")}."
     :endless => "From here, no walk ever makes you sure."

@@ -59,6 +59,14 @@ test "with the map hidden, two walks that sound alike look the same" {
   }
 }
 
+test "with the map hidden, w says nothing that would tell the candidates apart" {
+  var rig = Rig.new(cloister), screens = Map<Text, Text>()
+  for _ in 0..rig.app.survey.worst.size {
+    screen = rig.press("w")
+    expect screens.get_or_insert(rig.app.walk.last().description, screen) == screen
+  }
+}
+
 test "m shows the walker among the candidates, and hides them again" {
   var rig = Rig.new(cloister)
   expect not rig.press("").contains("▒")
@@ -86,6 +94,7 @@ test "c shows how long confusion lasts at each place" {
 
 test "w visits the confusing places in turn, the worst first" {
   var rig = Rig.new("floor . moss\n|......")
+  rig.press(each("m", "c"))
   for (column, steps) in [
     (3, "2 steps."),
     (4, "2 steps."),
