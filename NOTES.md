@@ -4,6 +4,7 @@
 - **Does the player know which way she's facing?** The spec speaks only of positions, so she does: she moves and hears by the compass. A game in which she can be turned around has more look-alikes than this program finds.
 - **Can a closed door be walked through?** The spec only says that it muffles. Here she pushes through it and it swings shut behind her, so a walk never changes the level.
 - **Is "where confusion lasts longest" about one walk or the whole level?** The program shows both.
+- **Does a landmark that I put down give away where I am?** It marks my spot, so what it does to the counts on that walk depends on where I stand. Here that isn't a breach of rule 6, since seeing it is the reason to add one.
 
 ## Rules that must always hold
 1. Where I really am is always among the candidates.
@@ -24,6 +25,7 @@
 - A walk's longest confusion is its longest run of descriptions that the same moves would give somewhere else. It can come after the candidates are down to one, and the earliest wins a tie.
 - The confusion map gives a lower bound: ruling out several look-alikes on one walk can take longer.
 - `w` says how long a place's confusion lasts only while a map is showing.
+- With the map hidden, Was shows `?` while the candidates would have sounded different without the newest landmark, unless it was put down on this walk.
 - In a replay, an arrow only skips to the end. Choosing a landmark pauses the replay.
 - Of several floor landmarks at one place, the last is the one that's felt.
 - A save is refused if the file's tiles have changed since it was loaded, or it's no longer a valid map.

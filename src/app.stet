@@ -19,6 +19,8 @@ pub type App {
   pub readonly replay: Replay? = none,
   // The level's first landmarks are in its file, and this is how many.
   saved_count: Size,
+  // This many of the level's landmarks were there before the walk began.
+  inherited_count: Size,
   pub is_choosing_landmark: Bool = false,
   pub readonly map_mode: MapMode = :hidden,
   // A message about the last key, or nothing.
@@ -34,6 +36,7 @@ pub fn App.new(take level: Level) -> App {
     before: without_newest_landmark(level, walk),
     walk,
     saved_count: level.landmarks.size,
+    inherited_count: level.landmarks.size,
     level: Frozen.of(level),
   }
 }
@@ -49,6 +52,16 @@ fn without_newest_landmark(level: Level, walk: Walk) -> Walk? {
 // The walk as far as the step that's on the screen.
 pub fn App.shown(self) -> read Walk {
   if @replay is some(replay) { replay.walk } else { @walk }
+}
+
+// Places that sound alike now may not have without the newest landmark, and then `before` says
+// which of them is the true one. That's no secret if the designer put the landmark down on this
+// very walk.
+pub fn App.is_before_a_giveaway(self) -> Bool {
+  @map_mode == :hidden
+    and @level.landmarks.size <= @inherited_count
+    and @before is some(before)
+    and not before.candidates.has_all(@walk.candidates.value)
 }
 
 // In a replay this only skips to the end, so that a stray key can't change the walk.
@@ -68,6 +81,7 @@ pub fn App.toggle_map(edit self, mode: MapMode) {
 
 fn App.start_at(edit self, cell: Cell) {
   @replay = none
+  @inherited_count = @level.landmarks.size
   @walk = Walk.new(@walk.descriptions, cell)
   @before = @before.map(before => Walk.new(before.descriptions, cell))
 }
@@ -131,6 +145,7 @@ pub fn App.undo_landmark(edit self) {
     @unsaved_landmarks().last() else return @notice.add("There's no unsaved landmark to take away.")
   @notice = "Took away {newest.feature.label()}."
   _ = @level.edit_value(level => level.landmarks.pop())
+  @inherited_count = min(@inherited_count, @level.landmarks.size)
   @adopt(@before else panic("a level with a landmark has a walk without it"))
   @before = without_newest_landmark(@level.value, @walk)
 }

@@ -47,6 +47,14 @@ table arrow_key(direction: Direction) -> Key {
   :west  => :left
 }
 
+// What the screen may say about the walk without the newest landmark.
+type Was = no_landmark | withheld | shown(read Walk)
+
+fn was(app: App) -> Was {
+  if app.is_before_a_giveaway() { return :withheld }
+  if app.before is some(before) { :shown(before) } else { :no_landmark }
+}
+
 // This runs again after every key or timer, so the state changes only inside a handler.
 pub fn show(edit app: App, map_path: Path) {
   ui.intercept_keys(_ => {
@@ -54,6 +62,7 @@ pub fn show(edit app: App, map_path: Path) {
     false
   })
 
+  before = was(app)
   ui.with_size((_, rows) => {
     map_rows = max(rows - rows_beside_map, 3)
     match app.map_mode {
@@ -67,15 +76,10 @@ pub fn show(edit app: App, map_path: Path) {
       )
     }
 
-    ui.panel(
-      log_title(app),
-      height: :fill,
-      padding: (1, 0),
-      () => walk_log(app.shown(), app.before),
-    )
+    ui.panel(log_title(app), height: :fill, padding: (1, 0), () => walk_log(app.shown(), before))
   })
 
-  summary(app)
+  summary(app.walk, before)
   ui.label(app.notice, style: Style { color: :cyan, bold: true })
   handle_keys(edit app, map_path)
   for line in help { help_line(line) }
@@ -166,8 +170,8 @@ fn log_title(app: App) -> Text {
   "{title}, before and after adding {newest.feature.label()}"
 }
 
-fn walk_log(walk: Walk, before: Walk?) {
-  heading = if before is none { "Fits" } else { "Was→Fits" }
+fn walk_log(walk: Walk, before: Was) {
+  heading = if before is :no_landmark { "Fits" } else { "Was→Fits" }
   count_width = max(heading.char_count(), candidate_counts(walk, before, 0).char_count())
   log_row("Step", heading.pad_start(count_width), "", Style { dim: true })
   ui.scroll_list("log", walk.steps.size, follows_end: true, takes_focus: false, number => {
@@ -181,9 +185,13 @@ fn walk_log(walk: Walk, before: Walk?) {
   if ui.has_changed("steps", "{walk.steps.size}") { ui.scroll_to("log", walk.steps.size - 1) }
 }
 
-fn candidate_counts(walk: Walk, before: Walk?, number: Size) -> Text {
+fn candidate_counts(walk: Walk, before: Was, number: Size) -> Text {
   now = walk.steps[number].candidate_count
-  if before is some(earlier) { "{earlier.steps[number].candidate_count}→{now}" } else { "{now}" }
+  match before {
+    :no_landmark => "{now}"
+    :withheld => "?→{now}"
+    :shown(earlier) => "{earlier.steps[number].candidate_count}→{now}"
+  }
 }
 
 fn log_row(step: Str, counts: Str, description: Str, style: Style) {
@@ -198,18 +206,24 @@ fn move_name(step: Step) -> Text {
   if step.direction is some(direction) { direction.name } else { "start" }
 }
 
-fn summary(app: App) {
-  if app.before is some(before) {
-    ui.label("Was: {outcome(before)}. {confusion(before)}", style: Style { dim: true })
-    return ui.label("Now: {outcome(app.walk)}. {confusion(app.walk)}")
+fn summary(walk: Walk, before: Was) {
+  if before is not :no_landmark {
+    words = if before is :shown(earlier) {
+      "{outcome(earlier)}. {confusion(earlier)}"
+    } else {
+      "hidden, since it would give away where you are. Press m to see it."
+    }
+
+    ui.label("Was: {words}", style: Style { dim: true })
+    return ui.label("Now: {outcome(walk)}. {confusion(walk)}")
   }
 
-  ui.label("You're {outcome(app.walk)}. {confusion(app.walk)}")
-  if app.walk.steps.size == 1 {
+  ui.label("You're {outcome(walk)}. {confusion(walk)}")
+  if walk.steps.size == 1 {
     return ui.label("Walk with the arrow keys. Up is north.", style: Style { dim: true })
   }
 
-  lengths = app.walk.steps.map(step => step.mix_up?.length else 0)
+  lengths = walk.steps.map(step => step.mix_up?.length else 0)
   ui.row(gap: 1, () => {
     ui.label("Confusion, step by step:", style: Style { dim: true })
     ui.sparkline(lengths, style: Style { color: :red })

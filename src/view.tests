@@ -1,6 +1,8 @@
 // A Session runs the view with no terminal.
+import random
 import system { FakeDisk, FakeLog }
 import ./map_file
+import ./model { World }
 
 const cloister: Str = embed "../levels/cloister.txt"
 const north = "\x1b[A"
@@ -65,6 +67,92 @@ test "with the map hidden, w says nothing that would tell the candidates apart" 
     screen = rig.press("w")
     expect screens.get_or_insert(rig.app.walk.last().description, screen) == screen
   }
+}
+
+test "Was is withheld while it would tell the candidates apart" {
+  // Without the second mat, the first has no look-alike.
+  (start, counts) = each((3, "1→2"), (6, "5→2"))
+  var rig = Rig.new(
+    "floor . moss\n|........\nstart {start},1\nlandmark 3,1 floor mat\nlandmark 6,1 floor mat"
+  )
+
+  expect rig.press("").contains("?→2") and rig.press("").contains("Was: hidden, since")
+  expect rig.press("m").contains(counts)
+  expect rig.press("m{east}").contains("?→2")
+  expect rig.press(east).contains(counts) and not rig.press("").contains("?→")
+}
+
+test "but it's shown for a landmark that was put down on this walk" {
+  var rig = Rig.new("floor . moss\n|........\nstart 6,1\nlandmark 3,1 floor a rubber mat")
+  expect rig.press("l4").contains("5→2")
+  expect rig.press("l1u").contains("5→2")
+  expect rig.press("n").contains("?→2")
+  expect rig.press("ul4").contains("5→2")
+}
+
+// `choice` is the position of the place that `d` picks, among all the places.
+fn Rig.drop_at(edit self, choice: Int) {
+  Random.below.answer_next(choice)
+  @press("d")
+}
+
+// The moves and the words of the walk, which is all that the player has to go on.
+fn Rig.told(self) -> List<(Direction?, Text)> {
+  @app.walk.steps.map(step => (step.direction, step.description))
+}
+
+const blind_keys: List<Text> = [north, east, south, west, "r", "[", "]", "n", "u", "\x1b[5~"]
+const landmark_keys: List<Text> = ["l1", "l2", "l3", "l4", "l5"]
+
+// Types the same keys at both rigs, for as long as their walks sound the same.
+fn expect_same_screens(edit first: Rig, edit second: Rig, keys: [Text]) {
+  for key in [Text()] + keys {
+    first.session.advance(replay_pace / 2)
+    second.session.advance(replay_pace / 2)
+    screens = (first.press(key), second.press(key))
+    if first.told() != second.told() { return }
+    expect screens.0 == screens.1
+  }
+}
+
+test "with the map hidden, the screen is the same from any two places that sound alike" (
+  seed: Int,
+) {
+  var rng = random.new(seed)
+  single = World.drawn(seed, max_columns: 5, max_rows: 3)
+  file = if rng.below(2) == 0 { single.doubled().file() } else { World.drawn(seed).file() }
+  var first = Rig.new(file), second = Rig.new(file)
+
+  // Both put down the same landmarks on an earlier walk.
+  earlier = drawn_keys(edit rng, blind_keys + landmark_keys, 6).join("")
+  first.press(earlier)
+  second.press(earlier)
+
+  if rng.below(2) == 0 {
+    words = first.app.walk.descriptions.values()
+    here = rng.below(words.size)
+    alike = List.filled_by(words.size, place => place).filter(place => words[place] == words[here])
+    first.drop_at(here)
+    second.drop_at(alike[rng.below(alike.size)])
+  } else {
+    first.press("w")
+    second.press("ww")
+  }
+
+  expect_same_screens(edit first, edit second, drawn_keys(edit rng, blind_keys, 10))
+}
+
+test "and it stays the same as landmarks are added in two copies of a level" (seed: Int) {
+  var rng = random.new(seed)
+  single = World { ..World.drawn(seed, max_columns: 5, max_rows: 3), landmarks: [] }
+  file = single.doubled().file()
+  var first = Rig.new(file), second = Rig.new("{file}\nstart {single.columns + 2},1")
+  expect_same_screens(edit first, edit second, drawn_keys(edit rng, blind_keys + landmark_keys, 12))
+  expect first.told() == second.told()
+}
+
+fn drawn_keys(edit rng: random.Rng, keys: [Text], count: Size) -> List<Text> {
+  List.filled_by(count, _ => keys[rng.below(keys.size)])
 }
 
 test "m shows the walker among the candidates, and hides them again" {
