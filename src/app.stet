@@ -7,7 +7,6 @@ import ./walk { Descriptions, Walk }
 
 pub type MapMode = hidden | candidates | confusion
 
-// `walk` is the beginning of the app's walk, and is always shorter than that.
 pub data Replay { walk: Walk, is_playing: Bool }
 
 pub type App {
@@ -28,12 +27,32 @@ pub type App {
   // The position in the survey's worst places that the next visit goes to.
   next_worst: Size = 0,
 }
+  // Nothing that's shown is out of date.
+  claim identical(@walk.descriptions.value, describe.all_places(@level.value))
+  claim identical(@survey.value, survey.of(@walk.descriptions.value))
+  claim every cell: Cell { @walk.descriptions.has(cell) == @level.can_stand_at(cell) }
+  // The two walks that are compared differ in the newest landmark, and in nothing else.
+  claim (@before is none) == @level.landmarks.is_empty()
+  claim if @before is some(before) {
+    before.steps.size == @walk.steps.size
+      and before.follows(@walk)
+      and (every cell: Cell { before.descriptions.has(cell) == @level.can_stand_at(cell) })
+      and identical(before.descriptions.value, describe.all_places(without_newest(@level.value)))
+  }
+  // A replay is the beginning of the walk.
+  claim if @replay is some(replay) {
+    replay.walk.steps.size < @walk.steps.size
+      and replay.walk.follows(@walk)
+      and identical(replay.walk.descriptions, @walk.descriptions)
+  }
 
 pub fn App.new(take level: Level) -> App {
+  claim identical(result.level.value, level)
+
   walk = Walk.new(described(level), level.start)
   App {
     survey: Frozen.of(survey.of(walk.descriptions.value)),
-    before: without_newest_landmark(level, walk),
+    before: walk_without_newest(level, walk),
     walk,
     saved_count: level.landmarks.size,
     inherited_count: level.landmarks.size,
@@ -43,10 +62,15 @@ pub fn App.new(take level: Level) -> App {
 
 fn described(level: Level) -> Descriptions { Frozen.of(describe.all_places(level)) }
 
-fn without_newest_landmark(level: Level, walk: Walk) -> Walk? {
+fn without_newest(level: Level) -> Level {
+  Level { ..level, landmarks: level.landmarks.first_items(max(level.landmarks.size - 1, 0)) }
+}
+
+fn walk_without_newest(level: Level, walk: Walk) -> Walk? {
+  proved require every cell: Cell { walk.descriptions.has(cell) == level.can_stand_at(cell) }
+
   if level.landmarks.is_empty() { return none }
-  earlier = Level { ..level, landmarks: level.landmarks[..level.landmarks.size - 1] }
-  walk.retraced(described(earlier), walk.steps.size)
+  walk.retraced(described(without_newest(level)), walk.steps.size)
 }
 
 // The walk as far as the step that's on the screen.
@@ -66,6 +90,8 @@ pub fn App.is_before_a_giveaway(self) -> Bool {
 
 // In a replay this only skips to the end, so that a stray key can't change the walk.
 pub fn App.go(edit self, direction: Direction) {
+  claim if old @replay is not none { identical(@walk, old @walk) }
+
   if @replay.take() is not none { return @notice.add("You're back at the end of your walk.") }
   if not @walk.go(direction) {
     return @notice.add("Bump. The way {direction.name} is blocked.")
@@ -133,39 +159,60 @@ pub fn App.choose_landmark(edit self) {
 }
 
 pub fn App.add_landmark(edit self, feature: Feature) {
+  // It goes at the step that's shown, and changes neither the walk nor the rest of the level.
+  claim identical(@level.value, Level { ..old @level.value, landmarks: @level.landmarks })
+  claim @level.landmarks
+    == old @level.landmarks + [Landmark { cell: old @shown().last().cell, feature }]
+  claim @walk.steps.size == old @walk.steps.size and @walk.follows(old @walk)
+
   landmark = Landmark { cell: @shown().last().cell, feature }
   @level.edit_value(level => level.landmarks.push(landmark))
   @before = @walk
-  @adopt(@walk.retraced(described(@level.value), @walk.steps.size))
+  @walk = @walk.retraced(described(@level.value), @walk.steps.size)
+  @survey = Frozen.of(survey.of(@walk.descriptions.value))
+  @next_worst = 0
+  @replay = @replay.map(replay => paused_at(@walk, replay.walk.steps.size))
   @notice = "Added {feature.label()} here. Press r to replay the walk."
 }
 
 pub fn App.undo_landmark(edit self) {
+  claim identical(
+    @level.value,
+    if old @unsaved_landmarks().is_empty() {
+      old @level.value
+    } else {
+      without_newest(old @level.value)
+    },
+  )
+  claim @walk.steps.size == old @walk.steps.size and @walk.follows(old @walk)
+
   newest =
     @unsaved_landmarks().last() else return @notice.add("There's no unsaved landmark to take away.")
   @notice = "Took away {newest.feature.label()}."
   _ = @level.edit_value(level => level.landmarks.pop())
   @inherited_count = min(@inherited_count, @level.landmarks.size)
-  @adopt(@before else panic("a level with a landmark has a walk without it"))
-  @before = without_newest_landmark(@level.value, @walk)
+  @walk = @before else panic("a level with a landmark has a walk without it")
+  @before = walk_without_newest(@level.value, @walk)
+  @survey = Frozen.of(survey.of(@walk.descriptions.value))
+  @next_worst = 0
+  @replay = @replay.map(replay => paused_at(@walk, replay.walk.steps.size))
 }
 
-// Switches to a walk whose descriptions have changed.
-fn App.adopt(edit self, take walk: Walk) {
-  @survey = Frozen.of(survey.of(walk.descriptions.value))
-  @next_worst = 0
-  @walk = walk
-  if @replay is some(replay) { @rewind(replay.walk.steps.size, is_playing: false) }
+// Shows just the walk's first `count` steps.
+fn paused_at(walk: Walk, count: Size) -> Replay {
+  Replay { walk: walk.retraced(walk.descriptions, count), is_playing: false }
 }
 
 pub fn App.is_playing(self) -> Bool { @replay is some(replay) and replay.is_playing }
 
 pub fn App.start_replay(edit self) {
+  claim identical(@walk, old @walk) and @shown().steps.size == 1
+
   if @walk.steps.size == 1 {
     return @notice.add("There's nothing to replay until you take a step.")
   }
 
-  @rewind(1, is_playing: true)
+  @replay = Replay { ..paused_at(@walk, 1), is_playing: true }
 }
 
 pub fn App.pause(edit self) {
@@ -173,18 +220,18 @@ pub fn App.pause(edit self) {
 }
 
 pub fn App.step_back(edit self) {
+  claim identical(@walk, old @walk) and @shown().steps.size == max(old @shown().steps.size - 1, 1)
+
   @pause()
   count = @shown().steps.size
-  if count > 1 { @rewind(count - 1, is_playing: false) }
+  if count > 1 { @replay = paused_at(@walk, count - 1) }
 }
 
 pub fn App.step_forward(edit self) {
+  claim identical(@walk, old @walk)
+  claim @shown().steps.size == min(old @shown().steps.size + 1, @walk.steps.size)
+
   edit replay = @replay else return
   replay.walk.repeat(@walk.steps[replay.walk.steps.size])
   if replay.walk.steps.size == @walk.steps.size { @replay = none }
-}
-
-// Shows just the walk's first `count` steps.
-fn App.rewind(edit self, count: Size, is_playing: Bool) {
-  @replay = Replay { walk: @walk.retraced(@walk.descriptions, count), is_playing }
 }

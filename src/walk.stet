@@ -105,19 +105,26 @@ pub fn Walk.go(edit self, direction: Direction) -> Bool {
   true
 }
 
+// Whether this walk makes the same moves as the beginning of `other`, through the same places.
+pub spec fn Walk.follows(self, other: Walk) -> Bool {
+  @steps.size <= other.steps.size and every i in 0..@steps.size {
+    @steps[i].cell == other.steps[i].cell and @steps[i].direction == other.steps[i].direction
+  }
+}
+
 // Takes the first `count` steps again, and gets these descriptions for them.
 pub fn Walk.retraced(self, descriptions: Descriptions, count: Size) -> Walk {
   require 1 <= count <= @steps.size
+  proved require every cell: Cell { descriptions.has(cell) == @descriptions.has(cell) }
   claim identical(result.descriptions, descriptions)
 
-  // A replay stands in the very same places.
-  claim result.steps.size == count
-  claim every i in 0..count { result.steps[i].cell == @steps[i].cell }
+  // A replay takes the very same steps.
+  claim result.steps.size == count and result.follows(self)
 
   var again = Walk.new(descriptions, @steps[0].cell)
   for number in 1..count {
     invariant again.steps.size == number and identical(again.descriptions, descriptions)
-    invariant every i in 0..number { again.steps[i].cell == @steps[i].cell }
+    invariant again.follows(self)
 
     again.repeat(@steps[number])
   }
@@ -127,6 +134,13 @@ pub fn Walk.retraced(self, descriptions: Descriptions, count: Size) -> Walk {
 
 // Takes another walk's step, from the place where that walk took it.
 pub fn Walk.repeat(edit self, step: Step) {
+  // So neither of the panics below can happen.
+  proved require step.direction is some(direction) and @last().cell.next(direction) == step.cell
+  proved require @descriptions.has(step.cell)
+
+  claim identical(@descriptions, old @descriptions) and @steps == old @steps + [@last()]
+  claim @last().cell == step.cell and @last().direction == step.direction
+
   direction = step.direction else panic("only a walk's start has no direction")
   if not @go(direction) { panic("a landmark never blocks the way") }
 }
