@@ -31,7 +31,7 @@ pub data World {
 
 // These are in the order that they're told in. Fixtures and landmarks draw on the same few names,
 // and so do floors, so that they often share one.
-pub const sounds: List<Text> = ["Tower bell", "fountain", "fountain 2", "railing"]
+pub const sounds: List<Text> = ["Tower bell", "fountain", "fountain 2", "railing", "wind chimes"]
 const textures: List<Text> = ["stone", "gravel", "a threshold"]
 
 pub const compass: List<(Text, Int, Int)> = [

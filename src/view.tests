@@ -236,6 +236,49 @@ test "r replays the walk a step at a time, and ends where it was" {
   expect rig.press("") == whole
 }
 
+// How many starts would have given the same words for these moves as 1,1 does.
+fn count_fitting(facts: model.Facts, moves: [Text]) -> Int {
+  noticed = model.experience(facts, (1, 1), moves).1
+  facts.keys().count(start => model.experience(facts, start, moves).1 == noticed)
+}
+
+test "each frame of a replay has the model's words, and its counts with and without the landmark" (
+  seed: Int,
+) {
+  var rng = random.new(seed), world = World.drawn(seed)
+  var rig = Rig.new(world.file()), moves = List<Text>()
+  rig.session.resize((400, 24))
+  earlier = world.facts()
+  for _ in 0..8 {
+    way = rng.below(4)
+    rig.press([north, east, south, west][way])
+    longer = moves + [model.compass[way].0]
+    if not model.experience(earlier, (1, 1), longer).1.has("bump") { moves = longer }
+  }
+
+  at = rng.below(moves.size + 1)
+  (key, mark): (Text, model.Mark) = if rng.below(2) == 0 {
+    ("2", :sound("wind chimes", 9))
+  } else {
+    ("4", :floor("a rubber mat"))
+  }
+
+  world.landmarks.push((model.experience(earlier, (1, 1), moves[..at]).0, mark))
+  now = world.facts()
+  rig.press("[".repeat(moves.size - at) + "l{key}r")
+
+  var rows = List<Text>()
+  for step in 0..=moves.size {
+    done = moves[..step]
+    counts = "{count_fitting(earlier, done)}→{count_fitting(now, done)}"
+    words = model.experience(now, (1, 1), done).1[step]
+    rows.push("│ {step} {done.last() else "start"} {counts} {words} │")
+    lines = rig.press("").lines().map(line => line.words().list().join(" "))
+    expect lines.filter(line => line.contains(" On ")) == rows
+    rig.session.advance(replay_pace)
+  }
+}
+
 test "a landmark goes where the replay is, and the replay waits while it's chosen" {
   var rig = Rig.new(cloister)
   rig.press(east.repeat(3) + each("[[", "r]", "[[[[[]") + "l")

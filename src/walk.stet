@@ -32,6 +32,9 @@ pub type Walk {
     @candidates.has(cell) == fits(@descriptions.value, @steps, cell)
   }
   claim @steps[@steps.size - 1].candidate_count == @candidates.size
+  claim every i in 0..@steps.size {
+    @steps[i].candidate_count == count_fitting(@descriptions.value, @steps[..i + 1])
+  }
   // Each step is told its own place's description, and is one move on from the step before.
   claim every step in @steps { @descriptions.get(step.cell) == step.description }
   claim every i in 1..@steps.size {
@@ -52,6 +55,24 @@ spec fn fits(descriptions: Map<Cell, Text>, steps: [Step], cell: Cell) -> Bool {
   direction = last.direction else return true
   cell.next(opposite(direction)) is some(previous)
     and fits(descriptions, steps[..steps.size - 1], previous)
+}
+
+spec fn count_fitting(descriptions: Map<Cell, Text>, steps: [Step]) -> Int {
+  descriptions.keys().count(cell => fits(descriptions, steps, cell))
+}
+
+proof fn candidates_are_counted(
+  descriptions: Map<Cell, Text>,
+  steps: [Step],
+  candidates: Set<Cell>,
+) {
+  require steps.size > 0
+  require every cell: Cell { candidates.has(cell) == fits(descriptions, steps, cell) }
+  claim candidates.size == count_fitting(descriptions, steps)
+
+  fitting = descriptions.keys().filter(cell => fits(descriptions, steps, cell))
+  pigeonhole(fitting, cell => cell, candidates.keys())
+  pigeonhole(candidates.keys(), cell => cell, fitting)
 }
 
 pub fn Walk.new(descriptions: Descriptions, start: Cell) -> Walk {
@@ -79,6 +100,7 @@ pub fn Walk.new(descriptions: Descriptions, start: Cell) -> Walk {
     mix_up,
   }
 
+  proof candidates_are_counted(descriptions.value, [first], candidates)
   Walk { descriptions, steps: [first], candidates: Frozen.of(candidates), tracker }
 }
 
@@ -101,6 +123,17 @@ pub fn Walk.go(edit self, direction: Direction) -> Bool {
   candidates = advance(@descriptions.value, @candidates.value, direction, description)
   mix_up = @tracker.follow(@descriptions.value, direction, cell)
   @steps.push(Step { direction, cell, description, candidate_count: candidates.size, mix_up })
+  proof candidates_are_counted(@descriptions.value, @steps, candidates)
+
+  // These steps keep the proof of the Walk's claims short.
+  prove every twin: Cell {
+    @tracker.length_at(twin) == matched(@descriptions.value, @steps, twin)
+  }
+
+  // The new step has its longest mix-up, and the earlier ones are as they were.
+  prove has_longest_mix_up(@descriptions.value, @steps)
+    and every i in 0..@steps.size - 1 { @steps[..i + 1] == (old @steps)[..i + 1] }
+
   @candidates = Frozen.of(candidates)
   true
 }
@@ -178,7 +211,17 @@ fn advance(
 }
 
 // Returns how many steps it took until just one candidate was left, if that has happened.
-pub fn Walk.steps_until_sure(self) -> Size? { @steps.find_where(step => step.candidate_count == 1) }
+pub fn Walk.steps_until_sure(self) -> Size? {
+  claim if result is some(sure) {
+    sure < @steps.size and count_fitting(@descriptions.value, @steps[..sure + 1]) == 1
+  }
+
+  claim every i in 0..(result else @steps.size) {
+    count_fitting(@descriptions.value, @steps[..i + 1]) != 1
+  }
+
+  @steps.find_where(step => step.candidate_count == 1)
+}
 
 // Returns where confusion lasts longest, or none if no place on the walk has a look-alike. The
 // earliest wins a tie.
