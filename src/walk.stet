@@ -1,5 +1,5 @@
 // A walk through a level, and the places that a player who took it might be in.
-part walk_twins
+part walk_secrecy, walk_twins
 
 import ./grid { Cell, Direction, opposite }
 import ./mix_ups { MixUp, Tracker }
