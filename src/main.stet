@@ -9,7 +9,11 @@ import terminal
 import extra/term_ui as ui
 import ./app { App }
 import ./map_file
+import ./saving
 import ./view
+
+// Nothing else ever writes to a file.
+claim never uses files except [files.read, saving.save]
 
 // Walks a level by sound and touch, and finds the places that a blind player can't tell apart.
 data Options { map: cli.File }

@@ -3,34 +3,56 @@ import io
 import ./level { Landmark, Level }
 import ./map_file
 
-pub type MapChanged {}
+pub table Refusal | reason: Str {
+  // The landmarks' places may mean something else now.
+  map_changed     | "the map in the file has changed since it was loaded"
+  would_not_load  | "the landmarks wouldn't load again as they are"
+}
 
 // The file is read again, since its author may have it open in an editor too.
 pub fn save(path: Path, level: Level, landmarks: [Landmark]) {
   io.update(path, found => {
+    claim if succeeds {
+      found is some(contents) and only_adds(contents, result, landmarks)
+    }
+
     contents = found else fail io.error(path, :missing)
-    extended(contents, level, landmarks) else fail MapChanged {}
+    extended(contents, level, landmarks)
   })
 }
 
-// Returns none if the file no longer has this level's tiles, so that the landmarks' places may mean
-// something else.
-fn extended(contents: [u8], level: Level, landmarks: [Landmark]) -> List<u8>? {
-  // Whatever the file held is kept, byte for byte.
-  claim if result is some(longer) {
-    longer.size >= contents.size and longer[..contents.size] == contents
-  }
+// Whether the longer file keeps every byte of the other, and loads as the same level with just
+// these landmarks added.
+spec fn only_adds(contents: [u8], longer: [u8], landmarks: [Landmark]) -> Bool {
+  contents.is_prefix_of(longer)
+    and loaded(contents) is some(was)
+    and loaded(longer) is some(now)
+    and now.tiles == was.tiles
+    and (now.columns, now.rows, now.start) == (was.columns, was.rows, was.start)
+    and now.landmarks == was.landmarks + landmarks
+}
 
-  text = try contents.utf8()
-  current = map_file.parse(text) catch _ { return none }
-  if current.tiles != level.tiles { return none }
+fn extended(contents: [u8], level: Level, landmarks: [Landmark]) -> List<u8> {
+  claim if succeeds { only_adds(contents, result, landmarks) }
+  claim if succeeds { loaded(contents) is some(was) and was.tiles == level.tiles }
 
-  line_end = if text.contains("\r\n") { "\r\n" } else { "\n" }
+  current = loaded(contents) else fail Refusal.map_changed
+  if current.tiles != level.tiles { fail Refusal.map_changed }
+
+  line_end = if contents.contains("\r\n") { "\r\n" } else { "\n" }
   var added = ""
-  if not text.ends_with("\n") { added.add(line_end) }
+  if not contents.ends_with("\n") { added.add(line_end) }
   for landmark in landmarks { added.add("{map_file.landmark_line(landmark)}{line_end}") }
 
   var longer = copy contents
   longer.extend(added)
+
+  // Nothing proves that the reader undoes `landmark_line`, so that's checked before each save.
+  expected = Level { ..current, landmarks: current.landmarks + landmarks }
+  if loaded(longer) != expected { fail Refusal.would_not_load }
   longer
+}
+
+fn loaded(contents: [u8]) -> Level? {
+  map_file.parse(try contents.utf8()) catch _ { return none }
 }

@@ -1,8 +1,10 @@
+import random
 import sim
 import system { FakeDisk, FakeLog }
 import tasks
 import ./grid { Cell }
-import ./level { Sound }
+import ./level { Feature, Sound }
+import ./model { World }
 
 const original = "# Mine\nfloor . moss\n|...\n"
 const mat = Landmark { cell: Cell { column: 1, row: 1 }, feature: :floor("a rubber mat") }
@@ -35,11 +37,60 @@ test "the file's line endings are kept, even if its last line has none" {
     == copy "{text}\r\nlandmark 1,1 floor a rubber mat\r\n".bytes
 }
 
+test "any map, however its file ends, takes landmarks and loads again with just those added" (
+  seed: Int,
+) {
+  var rng = random.new(seed)
+  world = World.drawn(seed)
+  ending = ["", "\n", "\n\n", "\r", " ", "\n# A last comment", "\n|", "\nstart 1,1"][rng.below(8)]
+  text = ["", "\u{feff}"][rng.below(2)]
+    + (world.file() + ending).replace("\n", ["\n", "\r\n"][rng.below(2)])
+  level = map_file.parse(text)
+
+  places = world.places().filter(place => world.can_stand(place))
+  names = ["radio", "a rubber mat", "caf\u{e9} # 2", "| 7", "floor"]
+  landmarks = List.filled_by(1 + rng.below(3), _ => {
+    (column, row) = places[rng.below(places.size)]
+    name = names[rng.below(names.size)]
+    feature: Feature = if rng.below(2) == 0 {
+      :floor(name)
+    } else {
+      :sound(Sound { name, volume: 1 + rng.below(20) })
+    }
+
+    Landmark { cell: Cell { column, row }, feature }
+  })
+
+  saved = extended(text, level, landmarks).utf8_lossy()
+  expect saved.starts_with(text)
+  expect map_file.parse(saved) == Level { ..level, landmarks: level.landmarks + landmarks }
+}
+
+test "a landmark that wouldn't load again as it is never reaches the file" {
+  run_as_written()
+  odd = each(
+    Landmark { ..mat, cell: Cell { column: 9, row: 9 } },
+    Landmark { ..mat, feature: :floor("") },
+    Landmark { ..mat, feature: :floor("two  spaces") },
+    Landmark { ..mat, feature: :floor("a mat\n|...") },
+  )
+  expect save("map.txt", map_file.parse(original), [bell, odd]) fails Refusal.would_not_load
+  expect on_disk() == original
+}
+
+test "other edits that were made meanwhile are kept" {
+  run_as_written()
+  edited = "{original}start 2,1\nlandmark 2,1 floor a rug\n"
+  Fs.files["map.txt"] = copy edited.bytes
+  save("map.txt", map_file.parse(original), [mat])
+  expect on_disk() == "{edited}landmark 1,1 floor a rubber mat\n"
+}
+
 test "a map that has been redrawn or broken meanwhile is left alone" {
   run_as_written()
   changed = each("|...\n{original}", "{original}oops")
   Fs.files["map.txt"] = copy changed.bytes
-  expect save("map.txt", map_file.parse(original), [mat]) fails MapChanged {}
+  expect save("map.txt", map_file.parse(original), [mat]) fails Refusal.map_changed
   expect on_disk() == changed
 }
 

@@ -118,7 +118,7 @@ fn save_landmarks(edit app: App, map_path: Path) {
 
   saving.save(map_path, app.level.value, app.unsaved_landmarks()) catch e {
     app.notice = match e {
-      saving.MapChanged(_) => "Not saved: the map in the file has changed since it was loaded."
+      saving.Refusal(refusal) => "Not saved: {refusal.reason}."
       io.Error(problem) => "Not saved: {problem}"
     }
 
