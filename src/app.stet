@@ -45,9 +45,14 @@ pub type App {
       and replay.walk.follows(@walk)
       and identical(replay.walk.descriptions, @walk.descriptions)
   }
+  // An unsaved landmark stays that way until it's saved or taken away.
+  claim @saved_count <= @level.landmarks.size
+  claim every method except [mark_saved, undo_landmark] {
+    @saved_count == old @saved_count and (old @level.landmarks).is_prefix_of(@level.landmarks)
+  }
 
 pub fn App.new(take level: Level) -> App {
-  claim identical(result.level.value, level)
+  claim identical(result.level.value, level) and result.unsaved_landmarks().is_empty()
 
   walk = Walk.new(described(level), level.start)
   App {
@@ -176,6 +181,7 @@ pub fn App.add_landmark(edit self, feature: Feature) {
 }
 
 pub fn App.undo_landmark(edit self) {
+  claim @saved_count == old @saved_count
   claim identical(
     @level.value,
     if old @unsaved_landmarks().is_empty() {

@@ -12,8 +12,9 @@ import ./map_file
 import ./saving
 import ./view
 
-// Nothing else ever writes to a file.
+// Nothing else ever writes to a file, or counts a landmark as saved.
 claim never uses files except [files.read, saving.save]
+claim never uses App.mark_saved except [view.save_landmarks]
 
 // Walks a level by sound and touch, and finds the places that a blind player can't tell apart.
 data Options { map: cli.File }
@@ -44,6 +45,9 @@ fn print_unsaved(app: App) {
 }
 
 fn main() -> u8 {
+  claim after run_on_screen returned _ { print_unsaved called }
+  claim after run_on_screen failed _ { print_unsaved called }
+
   options = cli.read<Options>("alike") catch e { return cli.report(e) }
   path = options.map.path()
   text = io.read_text(path) catch e { return io.report(1, "alike: {e}") }

@@ -67,3 +67,47 @@ test "landmarks that weren't saved are printed, however the program ends" {
   expect Fs.files["map.txt"] == "{corridor}\nlandmark 1,1 floor a rubber mat\n"
   expect Stdout.out.ends_with("the map file.\nlandmark 2,1 sound 4 ticking clock\n")
 }
+
+type Action = step | add_mat | add_clock | undo | save | replay | new_walk
+
+test "each landmark ends up in the file or is printed, once, unless it's taken away" (
+  actions: List<Action>,
+  is_quit: Bool,
+) {
+  run_as_written()
+  var keys = "", column = 1, saved = List<Text>(), unsaved = List<Text>()
+  for action in actions.first_items(20) {
+    match action {
+      :step => {
+        keys.add("\x1b[C")
+        column = min(column + 1, 6)
+      }
+      :add_mat => {
+        keys.add("l4")
+        unsaved.push("landmark {column},1 floor a rubber mat\n")
+      }
+      :add_clock => {
+        keys.add("l1")
+        unsaved.push("landmark {column},1 sound 4 ticking clock\n")
+      }
+      :undo => {
+        keys.add("u")
+        _ = unsaved.pop()
+      }
+      :save => {
+        keys.add("s")
+        saved.append(replace(edit unsaved, []))
+      }
+      :replay => keys.add("r" + "]".repeat(5))
+      :new_walk => keys.add("n")
+    }
+  }
+
+  Stdin.after(1s, keys)
+  Stdin.after(2s, if is_quit { "q" } else { "\x03" })
+  _ = main()
+  expect Fs.files["map.txt"]
+    == if saved.is_empty() { corridor } else { "{corridor}\n{saved.join("")}" }
+  printed = Stdout.out.utf8_lossy().cut_text("add these lines to the map file.\n").1 else ""
+  expect printed == unsaved.join("")
+}

@@ -112,6 +112,11 @@ fn handle_keys(edit app: App, map_path: Path) {
 }
 
 fn save_landmarks(edit app: App, map_path: Path) {
+  // Landmarks count as saved only once a save of all of them has succeeded.
+  claim before App.mark_saved(current) {
+    last saving.save(_, _, written) returned _ and written == current.unsaved_landmarks()
+  }
+
   if app.unsaved_landmarks().is_empty() {
     return app.notice.add("There's no new landmark to save.")
   }
