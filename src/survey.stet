@@ -4,7 +4,9 @@
 // Places start in groups by their descriptions. Each round splits a group wherever its members have
 // neighbors in different groups, so after n rounds, two places share a group only if no walk of n
 // steps tells them apart. This is Moore's way of minimizing a state machine.
-import ./grid { Cell, Direction }
+part survey_rounds, survey_rules
+
+import ./grid { Cell, Direction, opposite }
 
 // `steps(n)` says that every look-alike can be ruled out by some walk of n steps, and that one
 // can't by any shorter walk. So it's 0 for a place with no look-alike.
@@ -21,6 +23,10 @@ type Group { size: Size, alone_since: Size? }
 
 // Places are numbered in the order of their descriptions.
 type Partition { group_of: List<Size>, groups: List<Group> }
+  claim every group in @group_of { group < @groups.size }
+  claim every number, group in @groups {
+    group.size == @group_of.count_of(number) and (group.alone_since is none) == (group.size != 1)
+  }
 
 // The places to the north, east, south and west of one. Where it's blocked, it's its own neighbor.
 type Neighbors = [Size; 4]
@@ -29,10 +35,17 @@ type Neighbors = [Size; 4]
 type Surroundings = (Size, Size, Size, Size, Size)
 
 pub fn of(descriptions: Map<Cell, Text>) -> Survey {
+  claim every cell: Cell { result.confusion.has(cell) == descriptions.has(cell) }
+  claim every cell, confusion in result.confusion { is_right(descriptions, cell, confusion) }
+  claim is_worst_first(result.confusion, result.worst)
+
   cells = descriptions.keys()
   partition = final_partition(descriptions, cells)
   var confusion = Map<Cell, Confusion>()
   for place, cell in cells {
+    invariant every other: Cell { confusion.has(other) == cells[..place].has(other) }
+    invariant every other, found in confusion { is_right(descriptions, other, found) }
+
     confusion[cell] = if partition.alone_since(place) is some(steps) {
       :steps(steps)
     } else {
@@ -44,6 +57,8 @@ pub fn of(descriptions: Map<Cell, Text>) -> Survey {
 }
 
 fn worst_first(confusion: Map<Cell, Confusion>) -> List<Cell> {
+  claim is_worst_first(confusion, result)
+
   var worst = confusion.keys().filter(cell => confusion[cell] != :steps(0))
   worst.sort_by_int(cell => if confusion[cell] is :steps(steps) { -steps } else { Int.min_value() })
   worst
@@ -51,23 +66,59 @@ fn worst_first(confusion: Map<Cell, Confusion>) -> List<Cell> {
 
 // Does rounds until no group splits.
 fn final_partition(descriptions: Map<Cell, Text>, cells: [Cell]) -> Partition {
+  proved require lists_places(descriptions, cells)
+  claim result.group_of.size == cells.size
+  claim every place, cell in cells {
+    if result.alone_since(place) is some(steps) {
+      takes_steps(descriptions, cell, steps)
+    } else {
+      is_endless(descriptions, cell)
+    }
+  }
+
   neighbors = find_neighbors(cells)
+  proof neighbors_are_mutual(cells, neighbors)
   var partition = Partition.new(descriptions, cells), round = 0
   var changed: List<Size> = List.filled_by(cells.size, place => place)
+  proof first_round_is_right(descriptions, cells, neighbors, partition, changed)
   while not changed.is_empty() {
+    invariant round >= 0 and partition.group_of.size == cells.size
+    invariant is_round(descriptions, cells, partition, round)
+    invariant is_pending(partition.group_of, neighbors, changed)
+
+    spec earlier = partition
     round += 1
     changed = partition.refine(neighbors, changed, round)
+    proof next_round_is_right(descriptions, cells, neighbors, earlier, partition, round)
+  }
+
+  prove every place, cell in cells {
+    if partition.alone_since(place) is none { is_endless(descriptions, cell) }
+  } by {
+    what_is_left_is_endless(descriptions, cells, neighbors, partition, round, place)
   }
 
   partition
 }
 
 fn find_neighbors(cells: [Cell]) -> List<Neighbors> {
+  claim are_neighbors(cells, result)
+
   var numbers = Map<Cell, Size>()
-  for place, cell in cells { numbers[cell] = place }
+  for place, cell in cells {
+    invariant every other, number in numbers { number < place and cells[number] == other }
+    invariant every other in cells[..place] { numbers.has(other) }
+
+    numbers[cell] = place
+  }
 
   var neighbors = List<Neighbors>()
   for place, cell in cells {
+    invariant neighbors.size == place
+    invariant every done in 0..place {
+      every way: Direction { is_neighbor(cells, done, way, neighbors[done][Int(way)]) }
+    }
+
     neighbors.push([
       number_beside(numbers, cell, :north) else place,
       number_beside(numbers, cell, :east) else place,
@@ -85,8 +136,33 @@ fn number_beside(numbers: Map<Cell, Size>, cell: Cell, direction: Direction) -> 
 
 // Groups the places by description.
 fn Partition.new(descriptions: Map<Cell, Text>, cells: [Cell]) -> Partition {
+  claim result.group_of.size == cells.size
+  claim every a in 0..cells.size {
+    every b in 0..cells.size {
+      (result.group_of[a] == result.group_of[b])
+        == (descriptions.get(cells[a]) == descriptions.get(cells[b]))
+    }
+  }
+
+  claim every group in result.groups { (group.alone_since else 0) == 0 }
+
   var group_of = List<Size>(), groups = List<Group>(), by_words = Map<Text, Size>()
-  for cell in cells {
+  for place, cell in cells {
+    invariant group_of.size == place
+    invariant every group in group_of { group < groups.size }
+    invariant every number, group in groups {
+      group.size == group_of.count_of(number) and group == Group.new(group.size, 0)
+    }
+
+    invariant every _, group in by_words { group < groups.size }
+    invariant every a, first in by_words {
+      every b, second in by_words { first != second or a == b }
+    }
+
+    invariant every done in 0..place {
+      descriptions.get(cells[done]) is some(told) and by_words.get(told) == group_of[done]
+    }
+
     words = descriptions[cell]
     if by_words.get(words) is some(group) {
       group_of.push(group)
@@ -110,29 +186,99 @@ fn Partition.alone_since(self, place: Size) -> Size? { @groups[@group_of[place]]
 // Does one round, and returns the places that moved to a new group. Only the neighbors of those
 // that moved in the last round can split off, so a long corridor isn't read again in every round.
 fn Partition.refine(edit self, neighbors: [Neighbors], changed: [Size], round: Size) -> List<Size> {
-  var parts = parts_among(@group_of, neighbors, next_to(neighbors, changed))
+  proved require are_mutual(neighbors), neighbors.size == @group_of.size
+  proved require is_pending(@group_of, neighbors, changed)
+  claim @group_of.size == old @group_of.size
+  claim is_split_by_surroundings(old @group_of, neighbors, @group_of)
+  claim is_pending(@group_of, neighbors, result)
+  claim keeps_dates(old self, self, round)
+
+  affected = next_to(neighbors, changed)
+  proof only_the_affected_split(@group_of, neighbors, changed, affected)
+  var parts = parts_among(@group_of, neighbors, affected)
 
   // The last part of a group gets to stay in it, so that should be the largest.
   parts.sort_by_int(part => part.size)
   var moved = List<Size>()
-  for part in parts {
+  for done, part in parts {
+    invariant @group_of.size == neighbors.size and @groups.size >= old @groups.size
+    invariant keeps_dates(old self, self, round)
+    invariant every place in moved { place < neighbors.size }
+    invariant every place in 0..neighbors.size {
+      if moved.has(place) {
+        @group_of[place] >= old @groups.size
+      } else {
+        @group_of[place] == old @group_of[place]
+      }
+    }
+
+    invariant is_partly_split(old @group_of, neighbors, @group_of, parts[..done])
+
+    spec earlier = @group_of
+    proof part_is_in_one_group(old @group_of, neighbors, earlier, parts[..done], part)
     if @split_off(part, round) { moved.extend(part) }
+    proof one_more_part(old @group_of, neighbors, earlier, @group_of, parts[..done], part)
+    prove parts[..done] + [part] == parts[..done + 1]
   }
+
+  proof every_part_is_split(old @group_of, neighbors, @group_of, parts, affected)
+  proof moved_are_pending(old @group_of, neighbors, @group_of, moved, old @groups.size)
 
   moved
 }
 
 fn next_to(neighbors: [Neighbors], places: [Size]) -> Set<Size> {
+  claim every other: Size {
+    result.has(other) == any place in places { neighbors[place].has(other) }
+  }
+
   var found = Set<Size>()
-  for place in places { found.extend(neighbors[place]) }
+  for done, place in places {
+    invariant every other: Size {
+      found.has(other) == any seen in places[..done] { neighbors[seen].has(other) }
+    }
+
+    found.extend(neighbors[place])
+  }
+
   found
 }
 
 // Sorts these places by their surroundings.
 fn parts_among(group_of: [Size], neighbors: [Neighbors], places: Set<Size>) -> List<List<Size>> {
+  proved require are_mutual(neighbors), neighbors.size == group_of.size
+  proved require is_closed(group_of, neighbors, places)
+  claim every part in result { is_part(group_of, neighbors, part) }
+  claim every place in places {
+    any part in result { part.has(place) }
+  }
+
   var parts = Map<Surroundings, List<Size>>()
   for place in places {
+    invariant every _, part in parts { part.size > 0 and part.all_distinct(member => member) }
+    invariant every key, part in parts {
+      every member in part {
+        places.has(member)
+          and not _rest.has(member)
+          and has_surroundings(group_of, neighbors, member, key)
+      }
+    }
+
+    invariant every member in places {
+      _rest.has(member)
+        or (parts.get(surroundings(group_of, neighbors, member)) is some(part) and part.has(member))
+    }
+
     parts.get_or_insert(surroundings(group_of, neighbors, place), []).push(place)
+  }
+
+  prove every key, part in parts { is_part(group_of, neighbors, part) } by {
+    prove places.has(part[0]) and has_surroundings(group_of, neighbors, part[0], key)
+    prove every other in 0..group_of.size {
+      if same_surroundings(group_of, neighbors, part[0], other) { part.has(other) }
+    } by {
+      prove places.has(other) and surroundings(group_of, neighbors, other) == key
+    }
   }
 
   parts.values()
@@ -145,11 +291,33 @@ fn surroundings(group_of: [Size], neighbors: [Neighbors], place: Size) -> Surrou
 
 // Gives some members of one group a group of their own. Returns false if they already had one.
 fn Partition.split_off(edit self, part: [Size], round: Size) -> Bool {
+  proved require is_in_one_group(@group_of, part)
+  claim is_split_off(old @group_of, @group_of, part)
+  claim @groups.size >= old @groups.size and keeps_dates(old self, self, round)
+  claim every place in 0..@group_of.size {
+    @group_of[place]
+      == if result and part.has(place) { old @groups.size } else { old @group_of[place] }
+  }
+
   group = @group_of[part[0]]
+  proof a_part_is_no_larger(@group_of, part, group)
   left = @groups[group].size - part.size
   if left == 0 { return false }
 
-  for place in part { @group_of[place] = @groups.size }
+  for done, place in part {
+    invariant @group_of.size == old @group_of.size
+    invariant every other in 0..@group_of.size {
+      @group_of[other] == if part[..done].has(other) { @groups.size } else { old @group_of[other] }
+    }
+
+    invariant @group_of.count_of(@groups.size) == done
+    invariant every number in 0..@groups.size {
+      @group_of.count_of(number) == @groups[number].size - if number == group { done } else { 0 }
+    }
+
+    @group_of[place] = @groups.size
+  }
+
   @groups[group] = Group.new(left, round)
   @groups.push(Group.new(part.size, round))
   true
