@@ -94,3 +94,12 @@ test "a landmark overhead is named along with any route that's exactly as loud" 
   )
   expect described(["{map}\nlandmark 3,1 sound {volume} fountain"], 3, 1).ends_with(ending)
 }
+
+test "places that sound alike are blocked in the same ways" (seed: Int) {
+  descriptions = all_places(map_file.parse(World.drawn(seed).file()))
+  var ways_out = Map<Text, List<Direction>>()
+  for cell, words in descriptions {
+    open = Direction.all.filter(way => cell.next(way) is some(next) and descriptions.has(next))
+    expect ways_out.get_or_insert(words, open) == open
+  }
+}

@@ -7,6 +7,7 @@
 part survey_rounds, survey_rules
 
 import ./grid { Cell, Direction, opposite }
+import ./walk { Walk, fits }
 
 // `steps(n)` says that every look-alike can be ruled out by some walk of n steps, and that one
 // can't by any shorter walk. So it's 0 for a place with no look-alike.

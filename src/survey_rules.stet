@@ -60,3 +60,70 @@ spec fn is_worst_first(confusion: Map<Cell, Confusion>, worst: [Cell]) -> Bool {
       }
     }
 }
+
+// This holds unless a name in the map imitates a description's own wording.
+spec fn says_what_is_blocked(descriptions: Map<Cell, Text>) -> Bool {
+  every a: Cell, b: Cell, way: Direction {
+    descriptions.get(a) != descriptions.get(b)
+      or not descriptions.has(a)
+      or (after_key(descriptions, a, way) == a) == (after_key(descriptions, b, way) == b)
+  }
+}
+
+// The map never overstates: no real walk is down to one candidate sooner than it says.
+pub proof fn no_walk_is_sure_sooner(taken: Walk, confusion: Confusion) {
+  require says_what_is_blocked(taken.descriptions.value)
+  require is_right(taken.descriptions.value, taken.steps[0].cell, confusion)
+  require if confusion is :steps(steps) { taken.steps.size - 1 < steps }
+  claim taken.candidates.size > 1
+
+  descriptions = taken.descriptions.value
+  start = taken.steps[0].cell
+  last = taken.steps.size - 1
+  lasting = if confusion is :steps(steps) { steps - 1 } else { last }
+  prove has_twin(descriptions, start, lasting)
+  if descriptions.keys()
+        .first_where(twin => twin != start and stay_alike(descriptions, start, twin, lasting))
+      is some(twin) {
+    twin_keeps_up(taken, twin, lasting, last)
+    prove taken.candidates.has(twin_at(taken, twin, last))
+    pigeonhole(
+      [taken.steps[last].cell, twin_at(taken, twin, last)],
+      cell => cell,
+      taken.candidates.keys(),
+    )
+  }
+}
+
+// Where the walk's keys have taken someone who started at `twin`, as of this step.
+spec fn twin_at(taken: Walk, twin: Cell, step: Int) -> Cell {
+  decreases max(step, 0)
+
+  if step <= 0 { return twin }
+  way = taken.steps.get(step)?.direction else return twin
+  after_key(taken.descriptions.value, twin_at(taken, twin, step - 1), way)
+}
+
+proof fn twin_keeps_up(taken: Walk, twin: Cell, lasting: Int, step: Int) {
+  require says_what_is_blocked(taken.descriptions.value),
+    0 <= step < taken.steps.size,
+    step <= lasting
+  require twin != taken.steps[0].cell,
+    stay_alike(taken.descriptions.value, taken.steps[0].cell, twin, lasting)
+  claim twin_at(taken, twin, step) != taken.steps[step].cell
+    and stay_alike(
+      taken.descriptions.value,
+      taken.steps[step].cell,
+      twin_at(taken, twin, step),
+      lasting - step,
+    )
+    and fits(taken.descriptions.value, taken.steps[..step + 1], twin_at(taken, twin, step))
+  decreases step
+
+  if step > 0 and taken.steps[step].direction is some(way) {
+    twin_keeps_up(taken, twin, lasting, step - 1)
+    prove after_key(taken.descriptions.value, taken.steps[step - 1].cell, way)
+      == taken.steps[step].cell
+    prove twin_at(taken, twin, step - 1).next(way) == twin_at(taken, twin, step)
+  }
+}

@@ -49,7 +49,7 @@ pub type Walk {
 
 // Whether someone who made these moves and ended at `cell` would have been told the same words all
 // the way. It doesn't look at where the walker really was.
-spec fn fits(descriptions: Map<Cell, Text>, steps: [Step], cell: Cell) -> Bool {
+pub spec fn fits(descriptions: Map<Cell, Text>, steps: [Step], cell: Cell) -> Bool {
   last = steps.last() else return true
   if descriptions.get(cell) != last.description { return false }
   direction = last.direction else return true
