@@ -46,9 +46,6 @@ pub fn Tracker.follow(
     }
 
     invariant every place: Cell { (lengths.get(place) else 0) <= (longest?.length else 0) }
-    invariant if longest is some(found) {
-      found.length > 0 and lengths.get(found.twin) == found.length
-    }
 
     if twin == here or words != description { continue }
     length = @length_behind(twin, direction) + 1

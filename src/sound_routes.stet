@@ -191,8 +191,6 @@ proof fn reaches_what_is_heard(
   }
 
   some_route_is_as_loud(level, sources, volumes, cell)
-  best = Route { steps: loudest_route(level, sources, volumes, cell) }
-  prove arriving(level, sources, cell, best.steps) >= heard(volumes, cell)
 }
 
 proof fn loudest_is_what_is_heard(
@@ -207,7 +205,6 @@ proof fn loudest_is_what_is_heard(
     == (arriving(level, sources, cell, steps) >= heard(volumes, cell))
   claim arriving(level, sources, cell, steps) <= heard(volumes, cell)
 
-  no_route_is_louder(level, sources, volumes, cell, steps)
   reaches_what_is_heard(level, sources, volumes, cell, arriving(level, sources, cell, steps) + 1)
 }
 
@@ -232,7 +229,6 @@ proof fn comes_from_what_feeds_it(
       is_fed_from(level, volumes, cell, direction)
     }
   } by {
-    loudest_is_what_is_heard(level, sources, volumes, cell, [direction] + rest.steps)
     if cell.next(direction) is some(next) {
       no_route_is_louder(level, sources, volumes, next, rest.steps)
     }

@@ -6,7 +6,7 @@
 // steps tells them apart. This is Moore's way of minimizing a state machine.
 part survey_rounds, survey_rules
 
-import ./grid { Cell, Direction, opposite }
+import ./grid { Cell, Direction }
 import ./walk { Walk, fits }
 
 // `steps(n)` says that every look-alike can be ruled out by some walk of n steps, and that one
@@ -45,7 +45,6 @@ pub fn of(descriptions: Map<Cell, Text>) -> Survey {
   var confusion = Map<Cell, Confusion>()
   for place, cell in cells {
     invariant every other: Cell { confusion.has(other) == cells[..place].has(other) }
-    invariant every other, found in confusion { is_right(descriptions, other, found) }
 
     confusion[cell] = if partition.alone_since(place) is some(steps) {
       :steps(steps)
@@ -78,13 +77,14 @@ fn final_partition(descriptions: Map<Cell, Text>, cells: [Cell]) -> Partition {
   }
 
   neighbors = find_neighbors(cells)
-  proof neighbors_are_mutual(cells, neighbors)
   var partition = Partition.new(descriptions, cells), round = 0
   var changed: List<Size> = List.filled_by(cells.size, place => place)
   proof first_round_is_right(descriptions, cells, neighbors, partition, changed)
   while not changed.is_empty() {
-    invariant round >= 0 and partition.group_of.size == cells.size
+    // Two places share a group exactly if no walk of `round` steps tells them apart.
     invariant is_round(descriptions, cells, partition, round)
+
+    // It's enough to look next to the places that have just moved.
     invariant is_pending(partition.group_of, neighbors, changed)
 
     spec earlier = partition
@@ -150,10 +150,6 @@ fn Partition.new(descriptions: Map<Cell, Text>, cells: [Cell]) -> Partition {
   var group_of = List<Size>(), groups = List<Group>(), by_words = Map<Text, Size>()
   for place, cell in cells {
     invariant group_of.size == place
-    invariant every group in group_of { group < groups.size }
-    invariant every number, group in groups {
-      group.size == group_of.count_of(number) and group == Group.new(group.size, 0)
-    }
 
     invariant every _, group in by_words { group < groups.size }
     invariant every a, first in by_words {
@@ -202,24 +198,13 @@ fn Partition.refine(edit self, neighbors: [Neighbors], changed: [Size], round: S
   parts.sort_by_int(part => part.size)
   var moved = List<Size>()
   for done, part in parts {
-    invariant @group_of.size == neighbors.size and @groups.size >= old @groups.size
-    invariant keeps_dates(old self, self, round)
-    invariant every place in moved { place < neighbors.size }
-    invariant every place in 0..neighbors.size {
-      if moved.has(place) {
-        @group_of[place] >= old @groups.size
-      } else {
-        @group_of[place] == old @group_of[place]
-      }
-    }
-
+    // Each part so far has a group to itself, and no places with the same surroundings are apart.
     invariant is_partly_split(old @group_of, neighbors, @group_of, parts[..done])
 
     spec earlier = @group_of
     proof part_is_in_one_group(old @group_of, neighbors, earlier, parts[..done], part)
     if @split_off(part, round) { moved.extend(part) }
     proof one_more_part(old @group_of, neighbors, earlier, @group_of, parts[..done], part)
-    prove parts[..done] + [part] == parts[..done + 1]
   }
 
   proof every_part_is_split(old @group_of, neighbors, @group_of, parts, affected)
@@ -234,13 +219,7 @@ fn next_to(neighbors: [Neighbors], places: [Size]) -> Set<Size> {
   }
 
   var found = Set<Size>()
-  for done, place in places {
-    invariant every other: Size {
-      found.has(other) == any seen in places[..done] { neighbors[seen].has(other) }
-    }
-
-    found.extend(neighbors[place])
-  }
+  for place in places { found.extend(neighbors[place]) }
 
   found
 }
@@ -306,15 +285,11 @@ fn Partition.split_off(edit self, part: [Size], round: Size) -> Bool {
   if left == 0 { return false }
 
   for done, place in part {
-    invariant @group_of.size == old @group_of.size
     invariant every other in 0..@group_of.size {
       @group_of[other] == if part[..done].has(other) { @groups.size } else { old @group_of[other] }
     }
 
     invariant @group_of.count_of(@groups.size) == done
-    invariant every number in 0..@groups.size {
-      @group_of.count_of(number) == @groups[number].size - if number == group { done } else { 0 }
-    }
 
     @group_of[place] = @groups.size
   }

@@ -173,25 +173,6 @@ spec fn is_partly_split(
   }
 }
 
-proof fn neighbors_are_mutual(cells: [Cell], neighbors: [Neighbors]) {
-  require cells.all_distinct(cell => cell), are_neighbors(cells, neighbors)
-  claim are_mutual(neighbors)
-
-  prove every place in 0..cells.size {
-    every way: Direction {
-      neighbors[place][Int(way)] == place
-        or neighbors[neighbors[place][Int(way)]][Int(opposite(way))] == place
-    }
-  }
-
-  prove every place in 0..cells.size {
-    every number in 0..4 {
-      Int(Direction.all[number]) == number
-        and is_neighbor(cells, place, Direction.all[number], neighbors[place][number])
-    }
-  }
-}
-
 proof fn a_part_is_no_larger(group_of: [Size], part: [Size], group: Size) {
   require part.all_distinct(place => place), every place in part { group_of.get(place) == group }
   claim part.size <= group_of.count_of(group)
@@ -211,8 +192,6 @@ proof fn alone_means_no_other(partition: Partition, place: Size) {
   claim (partition.alone_since(place) is none) == any other in 0..partition.group_of.size {
     other != place and partition.group_of[other] == partition.group_of[place]
   }
-
-  a_part_is_no_larger(partition.group_of, [place], partition.group_of[place])
 }
 
 proof fn only_the_affected_split(
@@ -307,8 +286,6 @@ proof fn twin_shares_group(
   }
 
   claim (partition.alone_since(place) is none) == has_twin(descriptions, cells[place], round)
-
-  alone_means_no_other(partition, place)
 }
 
 proof fn first_round_is_right(
@@ -379,20 +356,6 @@ proof fn one_more_step(
     )
       == (group_beside(group_of, neighbors, a, Int(way))
         == group_beside(group_of, neighbors, b, Int(way)))
-  } by {
-    prove after_key(descriptions, cells[a], way) == cells[neighbors[a][Int(way)]]
-    prove after_key(descriptions, cells[b], way) == cells[neighbors[b][Int(way)]]
-  }
-
-  prove every number in 0..4 {
-    stay_alike(
-      descriptions,
-      after_key(descriptions, cells[a], Direction.all[number]),
-      after_key(descriptions, cells[b], Direction.all[number]),
-      steps,
-    )
-      == (group_beside(group_of, neighbors, a, number)
-        == group_beside(group_of, neighbors, b, number))
   }
 }
 
@@ -523,7 +486,5 @@ proof fn what_is_left_is_endless(
       groups_last(descriptions, cells, neighbors, partition, round, round + steps)
       alike_for_less(descriptions, cells[place], cells[twin], steps, round + steps)
     }
-
-    prove descriptions.has(cells[twin]) and cells[twin] != cells[place]
   }
 }

@@ -81,17 +81,10 @@ pub proof fn no_walk_is_sure_sooner(taken: Walk, confusion: Confusion) {
   start = taken.steps[0].cell
   last = taken.steps.size - 1
   lasting = if confusion is :steps(steps) { steps - 1 } else { last }
-  prove has_twin(descriptions, start, lasting)
   if descriptions.keys()
         .first_where(twin => twin != start and stay_alike(descriptions, start, twin, lasting))
       is some(twin) {
     twin_keeps_up(taken, twin, lasting, last)
-    prove taken.candidates.has(twin_at(taken, twin, last))
-    pigeonhole(
-      [taken.steps[last].cell, twin_at(taken, twin, last)],
-      cell => cell,
-      taken.candidates.keys(),
-    )
   }
 }
 
@@ -124,6 +117,5 @@ proof fn twin_keeps_up(taken: Walk, twin: Cell, lasting: Int, step: Int) {
     twin_keeps_up(taken, twin, lasting, step - 1)
     prove after_key(taken.descriptions.value, taken.steps[step - 1].cell, way)
       == taken.steps[step].cell
-    prove twin_at(taken, twin, step - 1).next(way) == twin_at(taken, twin, step)
   }
 }

@@ -32,6 +32,7 @@ pub proof fn numbers_give_nothing_away(a: Walk, b: Walk) {
   }
 
   prove every i in 0..a.steps.size { mix_up_length(a.steps[i]) == mix_up_length(b.steps[i]) } by {
+    // Neither is longer than the other.
     mix_up_is_no_longer(a, b, i)
     mix_up_is_no_longer(b, a, i)
   }
