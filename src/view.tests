@@ -96,6 +96,11 @@ fn Rig.drop_at(edit self, choice: Int) {
   @press("d")
 }
 
+fn Rig.places_like(self, here: Int) -> List<Int> {
+  words = @app.walk.descriptions.values()
+  List.filled_by(words.size, place => place).filter(place => words[place] == words[here])
+}
+
 // The moves and the words of the walk, which is all that the player has to go on.
 fn Rig.told(self) -> List<(Direction?, Text)> {
   @app.walk.steps.map(step => (step.direction, step.description))
@@ -129,9 +134,8 @@ test "with the map hidden, the screen is the same from any two places that sound
   second.press(earlier)
 
   if rng.below(2) == 0 {
-    words = first.app.walk.descriptions.values()
-    here = rng.below(words.size)
-    alike = List.filled_by(words.size, place => place).filter(place => words[place] == words[here])
+    here = rng.below(first.app.walk.descriptions.size)
+    alike = first.places_like(here)
     first.drop_at(here)
     second.drop_at(alike[rng.below(alike.size)])
   } else {
@@ -140,6 +144,32 @@ test "with the map hidden, the screen is the same from any two places that sound
   }
 
   expect_same_screens(edit first, edit second, drawn_keys(edit rng, blind_keys, 10))
+}
+
+test "and d and w show one screen for all the places that sound alike" (seed: Int) {
+  var rng = random.new(seed)
+  var rig = Rig.new(World.drawn(seed, max_columns: 7, max_rows: 3).file())
+  place_count = rig.app.walk.descriptions.size
+
+  // Landmarks of one kind, at places that sound alike, make look-alikes that weren't so before.
+  kind = landmark_keys[rng.below(landmark_keys.size)]
+  alike = rig.places_like(rng.below(place_count))
+  for _ in 0..rng.below(4) {
+    rig.drop_at(alike[rng.below(alike.size)])
+    rig.press(kind)
+  }
+
+  var dropped = Map<Text, Text>(), visited = Map<Text, Text>()
+  for place in 0..place_count {
+    rig.drop_at(place)
+    screen = rig.press("")
+    expect dropped.get_or_insert(rig.app.walk.last().description, screen) == screen
+  }
+
+  for _ in 0..rig.app.survey.worst.size {
+    screen = rig.press("w")
+    expect visited.get_or_insert(rig.app.walk.last().description, screen) == screen
+  }
 }
 
 test "and it stays the same as landmarks are added in two copies of a level" (seed: Int) {
