@@ -15,6 +15,8 @@ pub type App {
   pub readonly walk: Walk,
   // The same walk without the newest landmark, if there's a landmark.
   pub readonly before: Walk?,
+  // Whether `before` rules out any of the walk's candidates. That's too slow to ask in every frame.
+  is_before_telling: Bool,
   pub readonly replay: Replay? = none,
   // The level's first landmarks are in its file, and this is how many.
   saved_count: Size,
@@ -39,6 +41,7 @@ pub type App {
       and (every cell: Cell { before.descriptions.has(cell) == @level.can_stand_at(cell) })
       and identical(before.descriptions.value, describe.all_places(without_newest(@level.value)))
   }
+  claim @is_before_telling == is_telling(@before, @walk)
   // A replay is the beginning of the walk.
   claim if @replay is some(replay) {
     replay.walk.steps.size < @walk.steps.size
@@ -55,9 +58,11 @@ pub fn App.new(take level: Level) -> App {
   claim identical(result.level.value, level) and result.unsaved_landmarks().is_empty()
 
   walk = Walk.new(described(level), level.start)
+  before = walk_without_newest(level, walk)
   App {
     survey: Frozen.of(survey.of(walk.descriptions.value)),
-    before: walk_without_newest(level, walk),
+    is_before_telling: is_telling(before, walk),
+    before,
     walk,
     saved_count: level.landmarks.size,
     inherited_count: level.landmarks.size,
@@ -78,6 +83,10 @@ fn walk_without_newest(level: Level, walk: Walk) -> Walk? {
   walk.retraced(described(without_newest(level)), walk.steps.size)
 }
 
+fn is_telling(before: Walk?, walk: Walk) -> Bool {
+  before is some(earlier) and not earlier.candidates.has_all(walk.candidates.value)
+}
+
 // The walk as far as the step that's on the screen.
 pub fn App.shown(self) -> read Walk {
   if @replay is some(replay) { replay.walk } else { @walk }
@@ -87,10 +96,7 @@ pub fn App.shown(self) -> read Walk {
 // which of them is the true one. That's no secret if the designer put the landmark down on this
 // very walk.
 pub fn App.is_before_a_giveaway(self) -> Bool {
-  @map_mode == :hidden
-    and @level.landmarks.size <= @inherited_count
-    and @before is some(before)
-    and not before.candidates.has_all(@walk.candidates.value)
+  @map_mode == :hidden and @level.landmarks.size <= @inherited_count and @is_before_telling
 }
 
 // In a replay this only skips to the end, so that a stray key can't change the walk.
@@ -103,6 +109,7 @@ pub fn App.go(edit self, direction: Direction) {
   }
 
   if edit @before is some(before) { before.repeat(@walk.last()) }
+  @is_before_telling = is_telling(@before, @walk)
 }
 
 // Shows that map, or hides it if it's the one that's showing.
@@ -115,6 +122,7 @@ fn App.start_at(edit self, cell: Cell) {
   @inherited_count = @level.landmarks.size
   @walk = Walk.new(@walk.descriptions, cell)
   @before = @before.map(before => Walk.new(before.descriptions, cell))
+  @is_before_telling = is_telling(@before, @walk)
 }
 
 // Forgets the walk, and starts another at the step that's shown.
@@ -174,6 +182,7 @@ pub fn App.add_landmark(edit self, feature: Feature) {
   @level.edit_value(level => level.landmarks.push(landmark))
   @before = @walk
   @walk = @walk.retraced(described(@level.value), @walk.steps.size)
+  @is_before_telling = is_telling(@before, @walk)
   @survey = Frozen.of(survey.of(@walk.descriptions.value))
   @next_worst = 0
   @replay = @replay.map(replay => paused_at(@walk, replay.walk.steps.size))
@@ -199,6 +208,7 @@ pub fn App.undo_landmark(edit self) {
   @inherited_count = min(@inherited_count, @level.landmarks.size)
   @walk = @before else panic("a level with a landmark has a walk without it")
   @before = walk_without_newest(@level.value, @walk)
+  @is_before_telling = is_telling(@before, @walk)
   @survey = Frozen.of(survey.of(@walk.descriptions.value))
   @next_worst = 0
   @replay = @replay.map(replay => paused_at(@walk, replay.walk.steps.size))
