@@ -18,15 +18,17 @@
 ## Other rules
 - A bump isn't a step, and rules no candidate out, since the description already said which ways are blocked.
 - A description gives the floor, what's directly north, east, south and west, and every sound that can be heard, in order of name.
-- Sound travels in those four directions too. It's heard from the way that its loudest route arrives, and routes that tie are all named.
+- Sound travels in those four directions too. It's heard from the way that its loudest route arrives, and routes that tie are all named, as in "here and west".
 - Sources that share a name are one sound, and the louder masks the quieter. So a second landmark of one kind can make things worse.
-- Someone standing in a closed door hears both sides unmuffled. The floor of any doorway is "a threshold".
+- Someone standing in a closed door hears both sides unmuffled, and a landmark that hangs there is muffled on both sides. The floor of any doorway is "a threshold".
 - Capitals count in a name, but spacing and the way that an accent is encoded don't.
+- Names go into descriptions as they are. So one that imitates the wording, such as a fixture called "wall north and", can make places alike that are blocked in different ways.
 - A walk's longest confusion is its longest run of descriptions that the same moves would give somewhere else. It can come after the candidates are down to one, and the earliest wins a tie.
 - The confusion map gives a lower bound: ruling out several look-alikes on one walk can take longer.
 - `w` says how long a place's confusion lasts only while a map is showing.
 - With the map hidden, Was shows `?` while the candidates would have sounded different without the newest landmark, unless it was put down on this walk.
 - In a replay, an arrow only skips to the end. Choosing a landmark pauses the replay.
 - Of several floor landmarks at one place, the last is the one that's felt.
-- A save is refused if the file's tiles have changed since it was loaded, or it's no longer a valid map.
+- A save is refused if the file's tiles have changed since it was loaded, or it's no longer a valid map, or the landmarks wouldn't load again as they are.
+- If the disk fails just as a save ends, the landmarks may be in the file and still count as unsaved, so saving again repeats their lines.
 - Walks aren't saved. If the terminal is closed or the program is killed, unsaved landmarks are lost too.

@@ -13,7 +13,7 @@ Press → three times. Three places still fit all that you've been told, and `m`
 | `m` | Show or hide the map, with the candidates, the walk's most confusing stretch, and a twin that sounds the same |
 | `c` | Show or hide the whole level's confusion. A 7 means that some look-alike sounds the same on every walk of under 7 steps. |
 | `l`, `u` | Add a landmark at the step that's shown, or take away the newest unsaved one |
-| `r`, `[`, `]` | Replay the walk, or go back or forward a step. **Was** is the same walk without the newest landmark. |
+| `r`, `[`, `]` | Replay the walk, or go back or forward a step. **Was** is the same walk without the newest landmark, or `?` if that would give away where you are. |
 | `n`, `w`, `d` | Start a new walk here, at the next of the worst places, or anywhere |
 | Page Up, Page Down | Scroll the descriptions |
 | `s`, `q` | Add your landmarks to the map file, or quit and print any that are unsaved |
@@ -38,15 +38,23 @@ Press → three times. Three places still fit all that you've been told, and `m`
 A place is COLUMN,ROW, counted from 1. Without a `start`, you begin at the first place where you can stand. A `sound` is a thing like a fountain or a railing, which blocks your way but not other sounds. Its number is its volume, which drops by 1 with each step of the route, and by a closed door's number on the way through. It's loud from 8, clear from 4 and faint from 1.
 
 ## What's proved
-- Your true position is always among the candidates.
-- The candidates are exactly the places that fit your moves and every description so far, word for word.
-- Given a sound's sources, its volume at each place is that of the loudest open route, less 1 for each step and each closed door's amount. It never spreads into a wall.
-- A walk that's retraced stands in the very same places. That no landmark blocks it is checked at every step.
-- The text that a save writes begins with all that the file held.
+The proofs start from the level once it's loaded, and stop short of the screen. They don't rule out a crash.
+
+- **Candidates.** Your true position is always among them. They're exactly the places that fit your moves and every description so far, word for word. Each step's count, and the step at which you're sure, agree with that.
+- **Sounds.** Every fixture and sound landmark is a source, and nothing else is. A sound's volume is that of its loudest open route, less 1 for each step and each closed door's amount. A description names just the sounds that reach you, as loud, clear or faint by that volume, with the way of every route that's so loud. It names the floor that's on top.
+- **The longest confusion.** Its twin is a real walk elsewhere that gets the same words. No such stretch is longer, or as long and earlier.
+- **The confusion map.** A number is the fewest steps in which each look-alike can be told apart, by a walk of its own, and `!` means that one never can be. The worst places are listed in order. No walk makes you sure sooner than the map says, provided that places that sound alike are blocked in the same ways.
+- **Replays.** After any key, the replay and the Was walk make the same moves through the same places as your walk. Was is the same level less the newest landmark, and no description or confusion map is out of date. A landmark never changes where you can stand.
+- **The hidden map.** Two walks in one level that make the same moves and get the same words have the same counts, and the same confusion at each step.
+- **Saving.** A save keeps every byte that the file held, and nothing else writes to a file. A landmark stays unsaved until a save of it succeeds or you take it away.
+
+## What's checked on every save
+The new text has to load as the same level as the file did, with just the new landmarks added, or the save is refused. It's proved that no save skips this check. That a good save passes it is only tested.
 
 ## What's only tested
-- Against a slow model, on generated levels: which places are neighbors, finding the sources, which places get the same description, the longest confusion on a walk, and the level's confusion map.
-- By examples and random keys: reading a map, the wording, landmarks, the replay's controls, and the screen, including that a hidden map gives nothing away.
+- Against a slow model, on generated levels of up to 9 by 6 with landmarks: reading the map, which places are neighbors, each whole description, including its Touch and Door sentences, and the log in each frame of a replay. The model also checks the volumes, the candidates and both confusion measures.
+- On generated levels: that places that sound alike are blocked in the same ways, and that with the map hidden the screen's text is the same from each of them, including Was and the notices of `w` and `d`.
+- By examples and random keys: mistakes in a map, what each key does, the drawn maps, and that each landmark is saved or printed once.
 - By simulation: saving during a crash, on a failing disk, or at the same time as someone else.
 
-A map has no size limit. Loading one or adding a landmark takes about 0.1 s at 200 by 200, and 3 or 4 s at 1,000 by 1,000, which needs over 400 MB.
+A map has no size limit. Loading one or adding a landmark takes about 0.1 s at 200 by 200, and 1 to 3 s at 1,000 by 1,000, which needs 300 MB to load and over 800 MB with landmarks.
