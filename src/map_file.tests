@@ -31,6 +31,11 @@ test "names that look the same are the same" {
   expect terrain_at(level, 1, 1) == terrain_at(level, 2, 1)
 }
 
+test "a soft hyphen that was pasted into a name doesn't make it another name" {
+  level = parse("floor a flagstones\nfloor b flag\u{ad}stones\n|ab")
+  expect terrain_at(level, 2, 1) == :floor("flagstones")
+}
+
 test "a mistake is reported with its line" {
   expect complaint("") == "the map has nowhere to stand"
   expect complaint("\nfloor .") == "line 2: expected floor SYMBOL TEXTURE"
