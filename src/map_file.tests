@@ -36,6 +36,29 @@ test "a soft hyphen that was pasted into a name doesn't make it another name" {
   expect terrain_at(level, 2, 1) == :floor("flagstones")
 }
 
+// The level that has this name in every kind of line that takes one.
+fn level_naming(name: Str) -> Level? {
+  lines = ["floor .", "sound F 3", "landmark 1,1 floor", "landmark 1,1 sound 3"]
+  parse(lines.map(line => "{line} {name}\n").join("") + "|.F") catch _ { return none }
+}
+
+test "no character that can't be seen makes a name differ, wherever it is" {
+  plain = level_naming("old caf\u{e9}")
+  expect plain is not none
+  for code in 0..=0x10ffff {
+    char = Char.of(u32(code)) else continue
+    if not unicode.is_default_ignorable(char) { continue }
+
+    // A mark that changes the direction of text is refused.
+    expected = if char.is_unsafe_to_print() { none } else { plain }
+    for name in ["_old caf\u{e9}", "o_ld caf\u{e9}_", "old _ caf\u{e9}", "old cafe_\u{301}"] {
+      expect level_naming(name.replace("_", "{char}")) == expected
+    }
+
+    expect level_naming("{char}") is none
+  }
+}
+
 test "a mistake is reported with its line" {
   expect complaint("") == "the map has nowhere to stand"
   expect complaint("\nfloor .") == "line 2: expected floor SYMBOL TEXTURE"
