@@ -21,7 +21,7 @@
 - Sound travels in those four directions too. It's heard from the way that its loudest route arrives, and routes that tie are all named, as in "here and west".
 - Sources that share a name are one sound, and the louder masks the quieter. So a second landmark of one kind can make things worse.
 - Someone standing in a closed door hears both sides unmuffled, and a landmark that hangs there is muffled on both sides. The floor of any doorway is "a threshold".
-- Capitals count in a name, but spacing and the way that an accent is encoded don't.
+- Capitals count in a name, but spacing and the way that an accent is encoded don't. Invisible characters, such as a soft hyphen or a zero-width joiner, are dropped from it.
 - Names go into descriptions as they are. So one that imitates the wording, such as a fixture called "wall north and", can make places alike that are blocked in different ways.
 - A walk's longest confusion is its longest run of descriptions that the same moves would give somewhere else. It can come after the candidates are down to one, and the earliest wins a tie.
 - The confusion map gives a lower bound: ruling out several look-alikes on one walk can take longer.

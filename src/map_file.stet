@@ -99,9 +99,15 @@ fn Draft.add_landmark(edit self, line: Int, place: Str, take feature: Feature) {
 }
 
 // A name that differs from another in a way that can't be seen would hide a look-alike. So spacing
-// and accents are put in one form, and control characters are refused.
+// and accents are put in one form, invisible characters are dropped, and control characters are
+// refused.
 fn parse_name(words: [Str]) -> Text {
-  name = unicode.words(words.join(" ")).join(" ")
+  var kept = ""
+  for char in words.join(" ").chars {
+    if char.is_unsafe_to_print() or not unicode.is_default_ignorable(char) { kept.push_char(char) }
+  }
+
+  name = unicode.words(kept).join(" ")
   if name.is_empty() or name.char_list().any(char => char.is_unsafe_to_print()) {
     fail Mistake { message: "that name can't be printed" }
   }
