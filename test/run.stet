@@ -13,7 +13,9 @@ const side = 500
 
 // Plays the program's output on `screen`, which is a terminal emulator, until that shows `text`.
 fn wait_for(terminal: net.Conn, edit screen: tui.Pane, text: Str) {
+  started = Clock.monotonic()
   while not screen.frame(0).text().contains(text) {
+    if Clock.monotonic() - started > 60s { panic("it took over a minute to show {text}") }
     output = tasks.limit_waits(60s, () => terminal.next()) catch _ { none }
     _ = screen.push(output else panic("it didn't show {text}, but {screen.frame(0).text()}"))
   }
@@ -42,6 +44,8 @@ fn main() {
     ("l4", "Now: sure after 10 steps"),
     ("mr", "Replaying step"),
     ("s", "Saved 1 landmark"),
+    ("]".repeat(10) + "\x1b[B".repeat(150), "160 south"),
+    ("[".repeat(150), "Paused at step 10 of 160"),
   ]
 
   for (keys, expected) in steps {
