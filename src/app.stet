@@ -3,11 +3,12 @@ import ./describe
 import ./grid { Cell, Direction }
 import ./level { Feature, Landmark, Level }
 import ./survey { Survey }
-import ./walk { Descriptions, Walk }
+import ./walk { Descriptions, Step, Walk }
 
 pub type MapMode = hidden | candidates | confusion
 
-pub data Replay { walk: Walk, is_playing: Bool }
+// A replay shows the walk's first `count` steps.
+pub data Replay { count: Size, is_playing: Bool }
 
 pub type App {
   pub readonly level: Frozen<Level>,
@@ -43,11 +44,7 @@ pub type App {
   }
   claim @is_before_telling == is_telling(@before, @walk)
   // A replay is the beginning of the walk.
-  claim if @replay is some(replay) {
-    replay.walk.steps.size < @walk.steps.size
-      and replay.walk.follows(@walk)
-      and identical(replay.walk.descriptions, @walk.descriptions)
-  }
+  claim if @replay is some(replay) { 1 <= replay.count < @walk.steps.size }
   // An unsaved landmark stays that way until it's saved or taken away.
   claim @saved_count <= @level.landmarks.size
   claim every method except [mark_saved, undo_landmark] {
@@ -80,7 +77,7 @@ fn walk_without_newest(level: Level, walk: Walk) -> Walk? {
   proved require every cell: Cell { walk.descriptions.has(cell) == level.can_stand_at(cell) }
 
   if level.landmarks.is_empty() { return none }
-  walk.retraced(described(without_newest(level)), walk.steps.size)
+  walk.retraced(described(without_newest(level)))
 }
 
 fn is_telling(before: Walk?, walk: Walk) -> Bool {
@@ -88,9 +85,10 @@ fn is_telling(before: Walk?, walk: Walk) -> Bool {
 }
 
 // The walk as far as the step that's on the screen.
-pub fn App.shown(self) -> read Walk {
-  if @replay is some(replay) { replay.walk } else { @walk }
-}
+pub fn App.shown(self) -> [Step] { @walk.steps[..(@replay?.count else @walk.steps.size)] }
+
+// The place of the step that's on the screen.
+pub fn App.here(self) -> Cell { @walk.steps[@shown().size - 1].cell }
 
 // Places that sound alike now may not have without the newest landmark, and then `before` says
 // which of them is the true one. That's no secret if the designer put the landmark down on this
@@ -127,7 +125,7 @@ fn App.start_at(edit self, cell: Cell) {
 
 // Forgets the walk, and starts another at the step that's shown.
 pub fn App.start_here(edit self) {
-  @start_at(@shown().last().cell)
+  @start_at(@here())
   @notice = "A new walk starts here."
 }
 
@@ -174,18 +172,17 @@ pub fn App.choose_landmark(edit self) {
 pub fn App.add_landmark(edit self, feature: Feature) {
   // It goes at the step that's shown, and changes neither the walk nor the rest of the level.
   claim identical(@level.value, Level { ..old @level.value, landmarks: @level.landmarks })
-  claim @level.landmarks
-    == old @level.landmarks + [Landmark { cell: old @shown().last().cell, feature }]
+  claim @level.landmarks == old @level.landmarks + [Landmark { cell: old @here(), feature }]
   claim @walk.steps.size == old @walk.steps.size and @walk.follows(old @walk)
 
-  landmark = Landmark { cell: @shown().last().cell, feature }
+  landmark = Landmark { cell: @here(), feature }
   @level.edit_value(level => level.landmarks.push(landmark))
   @before = @walk
-  @walk = @walk.retraced(described(@level.value), @walk.steps.size)
+  @walk = @walk.retraced(described(@level.value))
   @is_before_telling = is_telling(@before, @walk)
   @survey = Frozen.of(survey.of(@walk.descriptions.value))
   @next_worst = 0
-  @replay = @replay.map(replay => paused_at(@walk, replay.walk.steps.size))
+  @pause()
   @notice = "Added {feature.label()} here. Press r to replay the walk."
 }
 
@@ -211,24 +208,19 @@ pub fn App.undo_landmark(edit self) {
   @is_before_telling = is_telling(@before, @walk)
   @survey = Frozen.of(survey.of(@walk.descriptions.value))
   @next_worst = 0
-  @replay = @replay.map(replay => paused_at(@walk, replay.walk.steps.size))
-}
-
-// Shows just the walk's first `count` steps.
-fn paused_at(walk: Walk, count: Size) -> Replay {
-  Replay { walk: walk.retraced(walk.descriptions, count), is_playing: false }
+  @pause()
 }
 
 pub fn App.is_playing(self) -> Bool { @replay is some(replay) and replay.is_playing }
 
 pub fn App.start_replay(edit self) {
-  claim identical(@walk, old @walk) and @shown().steps.size == 1
+  claim identical(@walk, old @walk) and @shown().size == 1
 
   if @walk.steps.size == 1 {
     return @notice.add("There's nothing to replay until you take a step.")
   }
 
-  @replay = Replay { ..paused_at(@walk, 1), is_playing: true }
+  @replay = Replay { count: 1, is_playing: true }
 }
 
 pub fn App.pause(edit self) {
@@ -236,18 +228,18 @@ pub fn App.pause(edit self) {
 }
 
 pub fn App.step_back(edit self) {
-  claim identical(@walk, old @walk) and @shown().steps.size == max(old @shown().steps.size - 1, 1)
+  claim identical(@walk, old @walk) and @shown().size == max(old @shown().size - 1, 1)
 
   @pause()
-  count = @shown().steps.size
-  if count > 1 { @replay = paused_at(@walk, count - 1) }
+  count = @shown().size
+  if count > 1 { @replay = Replay { count: count - 1, is_playing: false } }
 }
 
 pub fn App.step_forward(edit self) {
   claim identical(@walk, old @walk)
-  claim @shown().steps.size == min(old @shown().steps.size + 1, @walk.steps.size)
+  claim @shown().size == min(old @shown().size + 1, @walk.steps.size)
 
   edit replay = @replay else return
-  replay.walk.repeat(@walk.steps[replay.walk.steps.size])
-  if replay.walk.steps.size == @walk.steps.size { @replay = none }
+  replay.count += 1
+  if replay.count == @walk.steps.size { @replay = none }
 }

@@ -12,15 +12,16 @@ const confused = Run { text: "* ", style: Style { color: :red, reverse: true } }
 const twin = Run { text: "~ ", style: Style { color: :magenta, reverse: true } }
 const trail = Run { text: "o ", style: Style { color: :green } }
 
-pub fn show_candidates(level: Level, walk: Walk, max_rows: Size) {
-  here = walk.last().cell
-  marks = walk_marks(walk)
+// Shows the walk as of its first `count` steps.
+pub fn show_candidates(level: Level, walk: Walk, count: Size, max_rows: Size) {
+  here = walk.steps[count - 1].cell
+  marks = walk_marks(walk, count)
   ui.panel("@ you at {here}  ? also fits  o your trail  * longest confusion  ~ its twin", () => {
     ui.canvas(height: :fixed(min(level.rows, max_rows)), (edit frame) => {
       draw(edit frame, level, here, cell => {
         if cell == here {
           walker
-        } else if walk.candidates.has(cell) {
+        } else if walk.was_candidate(cell, count) {
           candidate
         } else {
           marks.get(cell)
@@ -30,9 +31,9 @@ pub fn show_candidates(level: Level, walk: Walk, max_rows: Size) {
   })
 }
 
-fn walk_marks(walk: Walk) -> Map<Cell, Run> {
-  var marks = Map.of(walk.steps, step => (step.cell, trail))
-  if walk.longest_confusion() is some(stretch) {
+fn walk_marks(walk: Walk, count: Size) -> Map<Cell, Run> {
+  var marks = Map.of(walk.steps[..count], step => (step.cell, trail))
+  if walk.longest_confusion_within(count) is some(stretch) {
     for cell in stretch.twins { marks[cell] = twin }
     for step in walk.steps[stretch.first..stretch.last + 1] { marks[step.cell] = confused }
   }

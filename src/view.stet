@@ -67,13 +67,8 @@ pub fn show(edit app: App, map_path: Path) {
     map_rows = max(rows - rows_beside_map, 3)
     match app.map_mode {
       :hidden => {}
-      :candidates => map_view.show_candidates(app.level.value, app.shown(), map_rows)
-      :confusion => map_view.show_confusion(
-        app.level.value,
-        app.survey.value,
-        app.shown().last().cell,
-        map_rows,
-      )
+      :candidates => map_view.show_candidates(app.level.value, app.walk, app.shown().size, map_rows)
+      :confusion => map_view.show_confusion(app.level.value, app.survey.value, app.here(), map_rows)
     }
 
     ui.panel(log_title(app), height: :fill, padding: (1, 0), () => walk_log(app.shown(), before))
@@ -166,7 +161,7 @@ fn landmark_menu(edit app: App) {
 
 fn log_title(app: App) -> Text {
   title = if app.replay is some(replay) {
-    "{if replay.is_playing { "Replaying" } else { "Paused at" }} step {replay.walk.steps.size - 1} of {app.walk.steps.size - 1}"
+    "{if replay.is_playing { "Replaying" } else { "Paused at" }} step {replay.count - 1} of {app.walk.steps.size - 1}"
   } else {
     "Walk"
   }
@@ -175,23 +170,23 @@ fn log_title(app: App) -> Text {
   "{title}, before and after adding {newest.feature.label()}"
 }
 
-fn walk_log(walk: Walk, before: Was) {
+fn walk_log(steps: [Step], before: Was) {
   heading = if before is :no_landmark { "Fits" } else { "Was→Fits" }
-  count_width = max(heading.char_count(), candidate_counts(walk, before, 0).char_count())
+  count_width = max(heading.char_count(), candidate_counts(steps, before, 0).char_count())
   log_row("Step", heading.pad_start(count_width), "", Style { dim: true })
-  ui.scroll_list("log", walk.steps.size, follows_end: true, takes_focus: false, number => {
-    step = walk.steps[number]
-    counts = candidate_counts(walk, before, number).pad_start(count_width)
-    style = Style { bold: number == walk.steps.size - 1 }
+  ui.scroll_list("log", steps.size, follows_end: true, takes_focus: false, number => {
+    step = steps[number]
+    counts = candidate_counts(steps, before, number).pad_start(count_width)
+    style = Style { bold: number == steps.size - 1 }
     log_row("{number} {move_name(step)}", counts, step.description, style)
   })
 
   // A new step is shown even if the log was scrolled up.
-  if ui.has_changed("steps", "{walk.steps.size}") { ui.scroll_to("log", walk.steps.size - 1) }
+  if ui.has_changed("steps", "{steps.size}") { ui.scroll_to("log", steps.size - 1) }
 }
 
-fn candidate_counts(walk: Walk, before: Was, number: Size) -> Text {
-  now = walk.steps[number].candidate_count
+fn candidate_counts(steps: [Step], before: Was, number: Size) -> Text {
+  now = steps[number].candidate_count
   match before {
     :no_landmark => "{now}"
     :withheld => "?→{now}"

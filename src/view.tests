@@ -309,6 +309,18 @@ test "each frame of a replay has the model's words, and its counts with and with
   }
 }
 
+test "stepping back or forward draws the map that was there when that step was taken" (seed: Int) {
+  var rng = random.new(seed), rig = Rig.new(World.drawn(seed).file())
+  var maps: List<Text> = [rig.press("m").cut_text("╰").0]
+  for key in drawn_keys(edit rng, [north, east, south, west], 12) {
+    screen = rig.press(key)
+    if not screen.contains("Bump.") { maps.push(screen.cut_text("╰").0) }
+  }
+
+  for step in reverse 0..maps.size - 1 { expect rig.press("[").cut_text("╰").0 == maps[step] }
+  for step in 1..maps.size { expect rig.press("]").cut_text("╰").0 == maps[step] }
+}
+
 test "a landmark goes where the replay is, and the replay waits while it's chosen" {
   var rig = Rig.new(cloister)
   rig.press(east.repeat(3) + each("[[", "r]", "[[[[[]") + "l")
@@ -365,5 +377,5 @@ fn expect_up_to_date(app: App) {
   var fresh = App.new(level.Level { ..app.level.value, start: app.walk.steps[0].cell })
   for direction in app.walk.steps.filter_map(step => step.direction) { fresh.go(direction) }
   expect app.walk == fresh.walk and app.before == fresh.before and app.survey == fresh.survey
-  expect app.shown().steps == app.walk.steps[..app.shown().steps.size]
+  expect app.shown() == fresh.walk.steps[..app.shown().size]
 }

@@ -145,17 +145,16 @@ pub spec fn Walk.follows(self, other: Walk) -> Bool {
   }
 }
 
-// Takes the first `count` steps again, and gets these descriptions for them.
-pub fn Walk.retraced(self, descriptions: Descriptions, count: Size) -> Walk {
-  require 1 <= count <= @steps.size
+// Takes the steps again, and gets these descriptions for them.
+pub fn Walk.retraced(self, descriptions: Descriptions) -> Walk {
   proved require every cell: Cell { descriptions.has(cell) == @descriptions.has(cell) }
   claim identical(result.descriptions, descriptions)
 
-  // A replay takes the very same steps.
-  claim result.steps.size == count and result.follows(self)
+  // It takes the very same steps.
+  claim result.steps.size == @steps.size and result.follows(self)
 
   var again = Walk.new(descriptions, @steps[0].cell)
-  for number in 1..count {
+  for number in 1..@steps.size {
     invariant again.steps.size == number and identical(again.descriptions, descriptions)
     invariant again.follows(self)
 
@@ -210,6 +209,27 @@ fn advance(
   arrivals
 }
 
+// Whether `cell` was a candidate as of the walk's first `count` steps. This follows that one place
+// back, so a replay only pays for the places that it draws.
+pub fn Walk.was_candidate(self, cell: Cell, count: Size) -> Bool {
+  require 1 <= count <= @steps.size
+  claim result == fits(@descriptions.value, @steps[..count], cell)
+
+  if count == @steps.size { return @candidates.has(cell) }
+  var place = cell, number = count - 1
+  while @descriptions.get(place) == @steps[number].description {
+    invariant 0 <= number < count
+    invariant fits(@descriptions.value, @steps[..count], cell)
+      == fits(@descriptions.value, @steps[..number + 1], place)
+
+    direction = @steps[number].direction else return true
+    place = place.next(opposite(direction)) else return false
+    number -= 1
+  }
+
+  false
+}
+
 // Returns how many steps it took until just one candidate was left, if that has happened.
 pub fn Walk.steps_until_sure(self) -> Size? {
   claim if result is some(sure) {
@@ -223,18 +243,23 @@ pub fn Walk.steps_until_sure(self) -> Size? {
   @steps.find_where(step => step.candidate_count == 1)
 }
 
-// Returns where confusion lasts longest, or none if no place on the walk has a look-alike. The
-// earliest wins a tie.
-pub fn Walk.longest_confusion(self) -> Stretch? {
+pub fn Walk.longest_confusion(self) -> Stretch? { @longest_confusion_within(@steps.size) }
+
+// Returns where confusion lasts longest in the first `count` steps, or none if none of them has a
+// look-alike. The earliest wins a tie.
+pub fn Walk.longest_confusion_within(self, count: Size) -> Stretch? {
+  require count <= @steps.size
+
   // Its twins are a real walk somewhere else, which is told the same words.
   claim if result is some(stretch) {
     @is_mistakable(stretch.first, stretch.twins)
       and stretch.last + 1 == stretch.first + stretch.twins.size
+      and stretch.last < count
   }
 
   // No such walk is longer, or is as long and begins earlier.
   claim every first: Size, twins: List<Cell> {
-    if @is_mistakable(first, twins) {
+    if @is_mistakable(first, twins) and first + twins.size <= count {
       result is some(stretch)
         and twins.size <= stretch.twins.size
         and (twins.size < stretch.twins.size or first >= stretch.first)
@@ -249,7 +274,7 @@ pub fn Walk.longest_confusion(self) -> Stretch? {
     twins_are_matched(self, first, twins)
   }
 
-  last = try @steps.find_max_by(step => step.mix_up?.length else 0)
+  last = try @steps[..count].find_max_by(step => step.mix_up?.length else 0)
   end = @steps[last]
   mix_up = try end.mix_up
   first = last + 1 - mix_up.length
