@@ -353,6 +353,16 @@ test "s saves each landmark once, and says if it couldn't" {
   expect rig.press("l1s").contains("Not saved") and rig.app.unsaved_landmarks().size == 1
 }
 
+test "s doesn't repeat a landmark that a failed save had already written" {
+  run_as_written()
+  var rig = Rig.new(cloister)
+  Fs.syncs_before_failure = 1  // The new file is in place when its folder's sync fails.
+  expect rig.press("l4s").contains("Not saved")
+  Fs.syncs_before_failure = none
+  expect rig.press("s").contains("Saved 1 landmark")
+  expect Fs.files["map.txt"].utf8_lossy() == "{cloister}landmark 5,6 floor a rubber mat\n"
+}
+
 test "a map that's larger than the screen scrolls to the walker" {
   (column, row) = (each(1, 50, 100), each(1, 30, 60))
   var rig = Rig.new("floor . moss\nstart {column},{row}" + "\n|{".".repeat(100)}".repeat(60))
