@@ -1,5 +1,6 @@
 // A Session runs the view with no terminal.
 import random
+import sim
 import system { FakeDisk, FakeLog }
 import ./map_file
 import ./model { World }
@@ -361,6 +362,21 @@ test "s doesn't repeat a landmark that a failed save had already written" {
   Fs.syncs_before_failure = none
   expect rig.press("s").contains("Saved 1 landmark")
   expect Fs.files["map.txt"].utf8_lossy() == "{cloister}landmark 5,6 floor a rubber mat\n"
+}
+
+test "however saves fail, each landmark is in the file once after one succeeds" {
+  level = "floor . moss\n|...\n"
+  Fs.files["map.txt"] = copy level.bytes
+  var rig = Rig.new(level)
+
+  // A designer may put down the same landmark twice, and then it's in the file twice.
+  (key, feature) = each(("4", "floor a rubber mat"), ("1", "sound 4 ticking clock"))
+  _ = simulate(() => rig.press("l4sl{key}s"))
+  rig.press("s")
+  expect rig.app.unsaved_landmarks().is_empty()
+  Disk.restart(Sim.below(9))
+  expect Fs.files["map.txt"].utf8_lossy()
+    == "{level}landmark 1,1 floor a rubber mat\nlandmark 1,1 {feature}\n"
 }
 
 test "a map that's larger than the screen scrolls to the walker" {
