@@ -30,5 +30,5 @@
 - In a replay, an arrow only skips to the end. Choosing a landmark pauses the replay.
 - Of several floor landmarks at one place, the last is the one that's felt.
 - A save is refused if the file's tiles have changed since it was loaded, or it's no longer a valid map, or the landmarks wouldn't load again as they are.
-- If the disk fails just as a save ends, the landmarks may be in the file and still count as unsaved, so saving again repeats their lines.
+- If the disk fails just as a save ends, the landmarks may be in the file and still count as unsaved, and saving again then adds only those that the file doesn't end with. Taking one away leaves its line there, and quitting prints it.
 - Walks aren't saved. If the terminal is closed or the program is killed, unsaved landmarks are lost too.

@@ -20,7 +20,7 @@ pub type App {
   is_before_telling: Bool,
   pub readonly replay: Replay? = none,
   // The level's first landmarks are in its file, and this is how many.
-  saved_count: Size,
+  pub readonly saved_count: Size,
   // This many of the level's landmarks were there before the walk began.
   inherited_count: Size,
   pub is_choosing_landmark: Bool = false,

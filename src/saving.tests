@@ -26,14 +26,14 @@ fn on_disk() -> Text { Fs.files["map.txt"].utf8_lossy() }
 
 test "landmarks are added as lines that read back the same" {
   run_as_written()
-  save("map.txt", map_file.parse(original), [mat, bell])
+  save("map.txt", map_file.parse(original), 0, [mat, bell])
   expect on_disk() == "{original}landmark 1,1 floor a rubber mat\nlandmark 3,1 sound 7 old bell\n"
   expect map_file.parse(on_disk()).landmarks == [mat, bell]
 }
 
 test "the file's line endings are kept, even if its last line has none" {
   text = "floor . moss\r\n|..."
-  expect extended(text, map_file.parse(text), [mat])
+  expect extended(text, map_file.parse(text), 0, [mat])
     == copy "{text}\r\nlandmark 1,1 floor a rubber mat\r\n".bytes
 }
 
@@ -61,7 +61,7 @@ test "any map, however its file ends, takes landmarks and loads again with just 
     Landmark { cell: Cell { column, row }, feature }
   })
 
-  saved = extended(text, level, landmarks).utf8_lossy()
+  saved = extended(text, level, level.landmarks.size, landmarks).utf8_lossy()
   expect saved.starts_with(text)
   expect map_file.parse(saved) == Level { ..level, landmarks: level.landmarks + landmarks }
 }
@@ -74,7 +74,7 @@ test "a landmark that wouldn't load again as it is never reaches the file" {
     Landmark { ..mat, feature: :floor("two  spaces") },
     Landmark { ..mat, feature: :floor("a mat\n|...") },
   )
-  expect save("map.txt", map_file.parse(original), [bell, odd]) fails Refusal.would_not_load
+  expect save("map.txt", map_file.parse(original), 0, [bell, odd]) fails Refusal.would_not_load
   expect on_disk() == original
 }
 
@@ -82,7 +82,7 @@ test "other edits that were made meanwhile are kept" {
   run_as_written()
   edited = "{original}start 2,1\nlandmark 2,1 floor a rug\n"
   Fs.files["map.txt"] = copy edited.bytes
-  save("map.txt", map_file.parse(original), [mat])
+  save("map.txt", map_file.parse(original), 0, [mat])
   expect on_disk() == "{edited}landmark 1,1 floor a rubber mat\n"
 }
 
@@ -90,7 +90,7 @@ test "a map that has been redrawn or broken meanwhile is left alone" {
   run_as_written()
   changed = each("|...\n{original}", "{original}oops")
   Fs.files["map.txt"] = copy changed.bytes
-  expect save("map.txt", map_file.parse(original), [mat]) fails Refusal.map_changed
+  expect save("map.txt", map_file.parse(original), 0, [mat]) fails Refusal.map_changed
   expect on_disk() == changed
 }
 
@@ -98,7 +98,7 @@ test "two designers who save at once both keep their landmarks" {
   level = map_file.parse(original)
   simulate(() => {
     saved = tasks.map([mat, bell], landmark => {
-      save("map.txt", level, [landmark]) catch _ { return none }
+      save("map.txt", level, 0, [landmark]) catch _ { return none }
       landmark
     })
 
@@ -111,7 +111,7 @@ test "two designers who save at once both keep their landmarks" {
 test "a crash or a failing disk leaves the old map, with whole landmarks or none" {
   level = map_file.parse(original)
   simulate(() => sim.with_crashes(() => {
-    save("map.txt", level, [mat]) catch _ {}
+    save("map.txt", level, 0, [mat]) catch _ {}
   }))
 
   Disk.restart(Sim.below(9))

@@ -109,14 +109,16 @@ fn handle_keys(edit app: App, map_path: Path) {
 fn save_landmarks(edit app: App, map_path: Path) {
   // Landmarks count as saved only once a save of all of them has succeeded.
   claim before App.mark_saved(current) {
-    last saving.save(_, _, written) returned _ and written == current.unsaved_landmarks()
+    last saving.save(_, _, count, written) returned _
+      and count == current.saved_count
+      and written == current.unsaved_landmarks()
   }
 
   if app.unsaved_landmarks().is_empty() {
     return app.notice.add("There's no new landmark to save.")
   }
 
-  saving.save(map_path, app.level.value, app.unsaved_landmarks()) catch e {
+  saving.save(map_path, app.level.value, app.saved_count, app.unsaved_landmarks()) catch e {
     app.notice = match e {
       saving.Refusal(refusal) => "Not saved: {refusal.reason}."
       io.Error(problem) => "Not saved: {problem}"
