@@ -44,17 +44,17 @@ The proofs start from the level once it's loaded, and stop short of the screen. 
 - **Sounds.** Every fixture and sound landmark is a source, and nothing else is. A sound's volume is that of its loudest open route, less 1 for each step and each closed door's amount. A description names just the sounds that reach you, as loud, clear or faint by that volume, with the way of every route that's so loud. It names the floor that's on top.
 - **The longest confusion.** Its twin is a real walk elsewhere that gets the same words. No such stretch is longer, or as long and earlier.
 - **The confusion map.** A number is the fewest steps in which each look-alike can be told apart, by a walk of its own, and `!` means that one never can be. The worst places are listed in order. No walk makes you sure sooner than the map says, provided that places that sound alike are blocked in the same ways.
-- **Replays.** After any key, the replay and the Was walk make the same moves through the same places as your walk. Was is the same level less the newest landmark, and no description or confusion map is out of date. A landmark never changes where you can stand.
+- **Replays.** After any key, the replay and the Was walk make the same moves through the same places as your walk. At each step of a replay, the candidates and the longest confusion are those of the walk up to there. Was is the same level less the newest landmark, and no description or confusion map is out of date. A landmark never changes where you can stand.
 - **The hidden map.** Two walks in one level that make the same moves and get the same words have the same counts, and the same confusion at each step.
 - **Saving.** A save keeps every byte that the file held, and nothing else writes to a file. A landmark stays unsaved until a save of it succeeds or you take it away.
 
 ## What's checked on every save
-The new text has to load as the same level as the file did, with just the new landmarks added, or the save is refused. It's proved that no save skips this check. That a good save passes it is only tested.
+The new text has to load as the same level as the file did, with just the new landmarks at its end, or the save is refused. It's proved that no save skips this check. That a good save passes it is only tested.
 
 ## What's only tested
 - Against a slow model, on generated levels of up to 9 by 6 with landmarks: reading the map, which places are neighbors, each whole description, including its Touch and Door sentences, and the log in each frame of a replay. The model also checks the volumes, the candidates and both confusion measures.
 - On generated levels: that places that sound alike are blocked in the same ways, and that with the map hidden the screen's text is the same from each of them, including Was and the notices of `w` and `d`.
-- By examples and random keys: mistakes in a map, what each key does, the drawn maps, and that each landmark is saved or printed once.
-- By simulation: saving during a crash, on a failing disk, or at the same time as someone else.
+- By examples and random keys: mistakes in a map, that invisible characters don't count in a name, what each key does, the drawn maps, and that each landmark is saved or printed once.
+- By simulation: saving during a crash, on a failing disk, or at the same time as someone else, and that saving again after a failure repeats no landmark.
 
-A map has no size limit. Loading one or adding a landmark takes about 0.1 s at 200 by 200, and 1 to 3 s at 1,000 by 1,000, which needs 300 MB to load and over 800 MB with landmarks.
+A map has no size limit. Loading one or adding a landmark takes about 0.1 s at 200 by 200, and 1 to 3 s at 1,000 by 1,000, which needs about 400 MB to load and over 800 MB with landmarks. A step takes up to 2 ms and 0.15 s at those sizes, and adding or taking away a landmark takes each step of the walk again.
