@@ -218,7 +218,6 @@ pub fn Walk.was_candidate(self, cell: Cell, count: Size) -> Bool {
   if count == @steps.size { return @candidates.has(cell) }
   var place = cell, number = count - 1
   while @descriptions.get(place) == @steps[number].description {
-    invariant 0 <= number < count
     invariant fits(@descriptions.value, @steps[..count], cell)
       == fits(@descriptions.value, @steps[..number + 1], place)
 
