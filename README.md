@@ -46,10 +46,10 @@ The proofs start from the level once it's loaded, and stop short of the screen. 
 - **The confusion map.** A number is the fewest steps in which each look-alike can be told apart, by a walk of its own, and `!` means that one never can be. The worst places are listed in order. No walk makes you sure sooner than the map says, provided that places that sound alike are blocked in the same ways.
 - **Replays.** After any key, the replay and the Was walk make the same moves through the same places as your walk. At each step of a replay, the candidates and the longest confusion are those of the walk up to there. Was is the same level less the newest landmark, and no description or confusion map is out of date. A landmark never changes where you can stand.
 - **The hidden map.** Two walks in one level that make the same moves and get the same words have the same counts, and the same confusion at each step.
-- **Saving.** A save keeps every byte that the file held, and nothing else writes to a file. A landmark stays unsaved until a save of it succeeds or you take it away.
+- **Saving.** A save reads the file again and keeps every byte of it, and nothing else writes to a file. A landmark stays unsaved until a save of it succeeds or you take it away.
 
 ## What's checked on every save
-The new text has to load as the same level as the file did, with just the new landmarks at its end, or the save is refused. It's proved that no save skips this check. That a good save passes it is only tested.
+The new text has to load as the same level as the file did, with nothing added but the new landmarks, or the save is refused. It's proved that no save skips this check. That a good save passes it is only tested.
 
 ## What's only tested
 - Against a slow model, on generated levels of up to 9 by 6 with landmarks: reading the map, which places are neighbors, each whole description, including its Touch and Door sentences, and the log in each frame of a replay. The model also checks the volumes, the candidates and both confusion measures.
