@@ -1,12 +1,7 @@
 # Notes
 
 ## Open questions
-- **Does the player know which way she's facing?** The spec speaks only of positions, so she does: she moves and hears by the compass. A game in which she can be turned around has more look-alikes than this program finds.
-- **Can a closed door be walked through?** The spec only says that it muffles. Here she pushes through it and it swings shut behind her, so a walk never changes the level.
-- **Is "where confusion lasts longest" about one walk or the whole level?** The program shows both.
-- **Does a landmark that I put down give away where I am?** It marks my spot, so what it does to the counts on that walk depends on where I stand. Here that isn't a breach of rule 6, since seeing it is the reason to add one.
-- **Should unsaved landmarks outlive a closed terminal?** They're printed when I quit, but if the terminal is closed or the program is killed, they're lost without a word. Keeping them would mean saving unasked, or writing a second file beside the map.
-- **Should a name that imitates the wording be refused?** Names go into descriptions as they are. With a fixture called "wall north and" to its south, a place that's open to the north is told as "wall north and south". A bump can then tell two candidates apart without ruling one out, which breaks rule 6, and the confusion map can't be relied on. Refusing such names would also refuse honest ones, such as "the north and south gate".
+None.
 
 ## Rules that must always hold
 1. Where I really am is always among the candidates.
@@ -16,8 +11,14 @@
 5. A replay takes the very same steps, so any difference comes from my landmark.
 6. While the map is hidden, nothing on the screen gives away where I am.
 7. My map file is never damaged, and when I quit I'm given any landmark that I haven't saved.
+8. The advice is true: adding a listed landmark gives exactly the score and the map that were shown for it.
+9. After a full search, no place that's left out of the list is better than one in it, or helps at all if the list has fewer than five.
+10. Asking for advice changes neither my level, my walk nor my file until I press Enter.
 
 ## Other rules
+- The player knows north, so she moves and hears by the compass.
+- She pushes through a closed door, which shuts behind her, so a walk never changes the level.
+- A landmark that's put down on this walk, by `l` or from the advice, may affect the walk's counts. That isn't a breach of rule 6.
 - A bump isn't a step, and rules no candidate out, since the description already said which ways are blocked.
 - A description gives the floor, what's directly north, east, south and west, and every sound that can be heard, in order of name.
 - Sound travels in those four directions too. It's heard from the way that its loudest route arrives, and routes that tie are all named, as in "here and west".
@@ -36,3 +37,8 @@
 - If the disk fails just as a save ends, the landmarks may be in the file and still count as unsaved. Saving again then adds only those that the file doesn't end with. Taking one away leaves its line there, and quitting prints it.
 - A save replaces the file. It follows a symbolic link, but another hard link keeps the old text. While another copy of the program is saving the same file, the screen waits for it.
 - Walks aren't saved.
+- A level with no look-alikes scores better than any other.
+- Advice tries the landmark at every place where I can stand, the worst first, including doorways and places that have a landmark. Unsaved landmarks count, and the walk doesn't.
+- Advice lists only places that make the score better. Ties go to the lower row, and then the lower column.
+- If a full search finds nothing, or no places sound alike, a notice says so and there's no list to close. A search that's stopped always gives a list, and Enter does nothing if that's empty.
+- During a search or a list, only Escape and `q` work, and in a list Up, Down and Enter. The advice takes the place of the walk's log and summary, and the confusion map stays showing afterward.
