@@ -7,6 +7,7 @@
 part survey_rounds, survey_rules
 
 import ./grid { Cell, Direction }
+import ./score { Score }
 import ./walk { Walk, fits }
 
 // `steps(n)` says that every look-alike can be ruled out by some walk of n steps, and that one
@@ -17,6 +18,7 @@ pub data Survey {
   confusion: Map<Cell, Confusion>,
   // The places that have a look-alike, the worst first.
   worst: List<Cell>,
+  score: Score,
 }
 
 // `alone_since` is the round in which the group shrank to one member.
@@ -39,6 +41,7 @@ pub fn of(descriptions: Map<Cell, Text>) -> Survey {
   claim every cell: Cell { result.confusion.has(cell) == descriptions.has(cell) }
   claim every cell, confusion in result.confusion { is_right(descriptions, cell, confusion) }
   claim is_worst_first(result.confusion, result.worst)
+  claim score.is_score_of(result.confusion.values(), result.score)
 
   cells = descriptions.keys()
   partition = final_partition(descriptions, cells)
@@ -53,7 +56,7 @@ pub fn of(descriptions: Map<Cell, Text>) -> Survey {
     }
   }
 
-  Survey { worst: worst_first(confusion), confusion }
+  Survey { worst: worst_first(confusion), score: score.of(confusion), confusion }
 }
 
 fn worst_first(confusion: Map<Cell, Confusion>) -> List<Cell> {

@@ -63,8 +63,10 @@ pub fn show(edit app: App, map_path: Path) {
   })
 
   before = was(app)
+  if app.map_mode == :confusion { scores(app) }
   ui.with_size((_, rows) => {
-    map_rows = max(rows - rows_beside_map, 3)
+    // The log gives up a row to the score.
+    map_rows = max(rows - rows_beside_map + if app.map_mode == :confusion { 1 } else { 0 }, 3)
     match app.map_mode {
       :hidden => {}
       :candidates => map_view.show_candidates(app.level.value, app.walk, app.shown().size, map_rows)
@@ -80,6 +82,9 @@ pub fn show(edit app: App, map_path: Path) {
   for line in help { help_line(line) }
   if app.is_choosing_landmark { landmark_menu(edit app) }
 }
+
+// These go above the map, where the menu can't cover them.
+fn scores(app: App) { ui.text("Score: {app.survey.score}") }
 
 fn handle_keys(edit app: App, map_path: Path) {
   for direction in Direction.all {

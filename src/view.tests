@@ -211,6 +211,19 @@ test "c shows how long confusion lasts at each place" {
   expect rig.press("c").contains("@ 1 2 3 4 5 6 7 8 9 # # 9 8 7 6 5 4 3 2 1 · ")
 }
 
+test "c gives the level's score" {
+  (file, words) = each(
+    (cloister, "worst 10 steps at 8 places, 194 with a look-alike"),
+    ("floor . stone\n|.#.#.", "worst never at 3 places, 3 with a look-alike"),
+    ("floor . stone\n|....", "worst 1 step at 2 places, 2 with a look-alike"),
+    ("floor . stone\n|...", "no look-alikes"),
+  )
+
+  var rig = Rig.new(file)
+  expect rig.press("c").contains("Score: {words}")
+  expect not rig.press(each("c", "m")).contains("Score")
+}
+
 test "w visits the confusing places in turn, the worst first" {
   var rig = Rig.new("floor . moss\n|......")
   rig.press(each("m", "c"))

@@ -1,0 +1,51 @@
+// Sums up a confusion map in three figures, so that two levels can be compared.
+import ./grid { Cell }
+import ./survey { Confusion }
+
+// With no look-alikes, all three are 0.
+pub data Score {
+  worst: Confusion,
+  // How many places have a look-alike that lasts that long.
+  worst_count: Size,
+  // How many places have a look-alike at all.
+  alike_count: Size,
+}
+
+pub Score is Shown {
+  fn text(self) -> Text {
+    if @alike_count == 0 { return "no look-alikes" }
+    worst = if @worst is :steps(steps) { steps.with_noun("step", "steps") } else { "never" }
+    "worst {worst} at {@worst_count.with_noun("place", "places")}, {@alike_count} with a look-alike"
+  }
+}
+
+pub fn of(confusion: Map<Cell, Confusion>) -> Score {
+  claim is_score_of(confusion.values(), result)
+
+  alike = confusion.values().filter(found => found != :steps(0))
+  worst = alike.max_by(found => severity(found)) else :steps(0)
+  Score { worst, worst_count: alike.count(found => found == worst), alike_count: alike.size }
+}
+
+pub spec fn is_score_of(places: [Confusion], score: Score) -> Bool {
+  score.alike_count == places.count(found => found != :steps(0))
+    and if score.alike_count == 0 {
+      score.worst == :steps(0) and score.worst_count == 0
+    } else {
+      places.has(score.worst)
+        and (every found in places { not lasts_longer(found, score.worst) })
+        and score.worst_count == places.count(found => found == score.worst)
+    }
+}
+
+spec fn lasts_longer(a: Confusion, b: Confusion) -> Bool {
+  match (a, b) {
+    (_, :endless) => false
+    (:endless, _) => true
+    (:steps(first), :steps(second)) => first > second
+  }
+}
+
+fn severity(confusion: Confusion) -> Int {
+  if confusion is :steps(steps) { steps } else { Int.max_value() }
+}
