@@ -1,7 +1,9 @@
 // The state of the interface, and what the designer can do to it. There are no ports here.
+import parallel
 import ./describe
 import ./grid { Cell, Direction }
 import ./level { Feature, Landmark, Level }
+import ./score { Score }
 import ./survey { Survey }
 import ./walk { Descriptions, Step, Walk }
 
@@ -13,6 +15,9 @@ pub data Replay { count: Size, is_playing: Bool }
 pub type App {
   pub readonly level: Frozen<Level>,
   pub readonly survey: Frozen<Survey>,
+  // The level's score when it had fewer landmarks, by how many it had. These are kept so that
+  // taking a landmark away needs no second survey.
+  earlier_scores: Map<Size, Score>,
   pub readonly walk: Walk,
   // The same walk without the newest landmark, if there's a landmark.
   pub readonly before: Walk?,
@@ -34,6 +39,12 @@ pub type App {
   claim identical(@walk.descriptions.value, describe.all_places(@level.value))
   claim identical(@survey.value, survey.of(@walk.descriptions.value))
   claim every cell: Cell { @walk.descriptions.has(cell) == @level.can_stand_at(cell) }
+  claim every count, score in @earlier_scores {
+    count < @level.landmarks.size and score == score_of(with_first(@level.value, count))
+  }
+  claim every count in max(@saved_count - 1, 0)..@level.landmarks.size {
+    @earlier_scores.has(count)
+  }
   // The two walks that are compared differ in the newest landmark, and in nothing else.
   claim (@before is none) == @level.landmarks.is_empty()
   claim if @before is some(before) {
@@ -56,8 +67,18 @@ pub fn App.new(take level: Level) -> App {
 
   walk = Walk.new(described(level), level.start)
   before = walk_without_newest(level, walk)
+
+  // A survey takes about half the time of loading a level, so the two are done side by side.
+  (found, score_before) = parallel.both_complete(
+    () => survey.of(walk.descriptions.value),
+    () => before.map(earlier => survey.of(earlier.descriptions.value).score),
+  )
+
+  var earlier_scores = Map<Size, Score>()
+  if score_before is some(score) { earlier_scores[level.landmarks.size - 1] = score }
   App {
-    survey: Frozen.of(survey.of(walk.descriptions.value)),
+    survey: Frozen.of(found),
+    earlier_scores,
     is_before_telling: is_telling(before, walk),
     before,
     walk,
@@ -69,9 +90,13 @@ pub fn App.new(take level: Level) -> App {
 
 fn described(level: Level) -> Descriptions { Frozen.of(describe.all_places(level)) }
 
-fn without_newest(level: Level) -> Level {
-  Level { ..level, landmarks: level.landmarks.first_items(max(level.landmarks.size - 1, 0)) }
+spec fn score_of(level: Level) -> Score { survey.of(describe.all_places(level)).score }
+
+fn with_first(level: Level, count: Size) -> Level {
+  Level { ..level, landmarks: level.landmarks.first_items(count) }
 }
+
+fn without_newest(level: Level) -> Level { with_first(level, max(level.landmarks.size - 1, 0)) }
 
 fn walk_without_newest(level: Level, walk: Walk) -> Walk? {
   proved require every cell: Cell { walk.descriptions.has(cell) == level.can_stand_at(cell) }
@@ -82,6 +107,14 @@ fn walk_without_newest(level: Level, walk: Walk) -> Walk? {
 
 fn is_telling(before: Walk?, walk: Walk) -> Bool {
   before is some(earlier) and not earlier.candidates.has_all(walk.candidates.value)
+}
+
+// The level's score without its newest landmark, if it has one.
+pub fn App.score_before(self) -> Score? {
+  claim (result is none) == @level.landmarks.is_empty()
+  claim if result is some(score) { score == score_of(without_newest(@level.value)) }
+
+  if @level.landmarks.is_empty() { none } else { @earlier_scores[@level.landmarks.size - 1] }
 }
 
 // The walk as far as the step that's on the screen.
@@ -176,6 +209,7 @@ pub fn App.add_landmark(edit self, feature: Feature) {
   claim @walk.steps.size == old @walk.steps.size and @walk.follows(old @walk)
 
   landmark = Landmark { cell: @here(), feature }
+  @earlier_scores[@level.landmarks.size] = @survey.score
   @level.edit_value(level => level.landmarks.push(landmark))
   @before = @walk
   @walk = @walk.retraced(described(@level.value))
@@ -202,6 +236,7 @@ pub fn App.undo_landmark(edit self) {
     @unsaved_landmarks().last() else return @notice.add("There's no unsaved landmark to take away.")
   @notice = "Took away {newest.feature.label()}."
   _ = @level.edit_value(level => level.landmarks.pop())
+  _ = @earlier_scores.swap_remove(@level.landmarks.size)
   @inherited_count = min(@inherited_count, @level.landmarks.size)
   @walk = @before else panic("a level with a landmark has a walk without it")
   @before = walk_without_newest(@level.value, @walk)

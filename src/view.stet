@@ -84,7 +84,12 @@ pub fn show(edit app: App, map_path: Path) {
 }
 
 // These go above the map, where the menu can't cover them.
-fn scores(app: App) { ui.text("Score: {app.survey.score}") }
+fn scores(app: App) {
+  ui.text("Score: {app.survey.score}")
+  if app.score_before() is some(score) {
+    ui.text("Without the newest landmark: {score}", style: Style { dim: true })
+  }
+}
 
 fn handle_keys(edit app: App, map_path: Path) {
   for direction in Direction.all {

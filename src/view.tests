@@ -224,6 +224,19 @@ test "c gives the level's score" {
   expect not rig.press(each("c", "m")).contains("Score")
 }
 
+test "and the score without the newest landmark, if there is one" {
+  var rig = Rig.new("floor . stone\n|.......\nlandmark 4,1 floor a rubber mat")
+  with_mat = "worst 1 step at 4 places, 4 with a look-alike"
+  bare = "worst 2 steps at 3 places, 5 with a look-alike"
+  expect rig.press("c").contains("Score: {with_mat}")
+  expect rig.press("").contains("Without the newest landmark: {bare}")
+  expect rig.press("l3").contains("Without the newest landmark: {with_mat}")
+  expect rig.press("u").contains("Without the newest landmark: {bare}")
+
+  rig = Rig.new(cloister)
+  expect not rig.press(each("c", "cl3u")).contains("Without")
+}
+
 test "w visits the confusing places in turn, the worst first" {
   var rig = Rig.new("floor . moss\n|......")
   rig.press(each("m", "c"))
@@ -416,5 +429,6 @@ fn expect_up_to_date(app: App) {
   var fresh = App.new(level.Level { ..app.level.value, start: app.walk.steps[0].cell })
   for direction in app.walk.steps.filter_map(step => step.direction) { fresh.go(direction) }
   expect app.walk == fresh.walk and app.before == fresh.before and app.survey == fresh.survey
+  expect app.score_before() == fresh.score_before()
   expect app.shown() == fresh.walk.steps[..app.shown().size]
 }
