@@ -270,3 +270,46 @@ pub fn experience(facts: Facts, start: Place, moves: [Text]) -> (Place, List<Tex
 
   (place, noticed)
 }
+
+// Walks two players in step, in every direction at once. Returns the first number of steps after
+// which they can be told different things.
+pub fn steps_to_tell_apart(facts: Facts, a: Place, b: Place) -> Size? {
+  var pairs = Set.of([(a, b)])
+  for steps in 0..=facts.size {
+    if pairs.any(pair => facts[pair.0] != facts[pair.1]) { return steps }
+    for (first, second) in pairs.keys() {
+      for (_, east, south) in compass {
+        next = ((first.0 + east, first.1 + south), (second.0 + east, second.1 + south))
+        if facts.has(next.0) { pairs.add(next) }
+      }
+    }
+  }
+
+  none
+}
+
+// A level's worst number, how many places have it, and how many have a look-alike.
+pub type Figures = (Int, Int, Int)
+
+// No level here is large enough for any other number to reach this.
+pub const never_sure = 1_000_000
+
+pub fn World.score(self) -> Figures {
+  facts = @facts()
+  var numbers = List<Int>()
+  for place, words in facts {
+    twins = facts.keys().filter(other => other != place and facts[other] == words)
+    needed = twins.map(twin => steps_to_tell_apart(facts, place, twin) else never_sure)
+    if needed.max() is some(number) { numbers.push(number) }
+  }
+
+  worst = numbers.max() else 0
+  (worst, numbers.count(number => number == worst), numbers.size)
+}
+
+// `tried` has the score that the level would have with the landmark at each place.
+pub fn advice(as_it_is: Figures, tried: Map<Place, Figures>) -> List<(Place, Figures)> {
+  var helpful = tried.map((place, figures) => (place, figures)).filter(entry => entry.1 < as_it_is)
+  helpful.sort_by((((column, row), figures)) => (figures, row, column))
+  helpful.first_items(5)
+}

@@ -38,6 +38,18 @@ pub spec fn is_score_of(places: [Confusion], score: Score) -> Bool {
     }
 }
 
+// Lower is better.
+pub type Rank = (Int, Size, Size)
+
+pub fn Score.rank(self) -> Rank { (severity(@worst), @worst_count, @alike_count) }
+
+// Scores are compared a figure at a time, in order.
+pub spec fn is_better(a: Score, b: Score) -> Bool {
+  if a.worst != b.worst { return lasts_longer(b.worst, a.worst) }
+  if a.worst_count != b.worst_count { return a.worst_count < b.worst_count }
+  a.alike_count < b.alike_count
+}
+
 spec fn lasts_longer(a: Confusion, b: Confusion) -> Bool {
   match (a, b) {
     (_, :endless) => false

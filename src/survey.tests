@@ -1,6 +1,6 @@
 import ./describe
 import ./map_file
-import ./model { Place, World }
+import ./model { World }
 
 fn survey_of(file: Str) -> Survey { of(describe.all_places(map_file.parse(file))) }
 
@@ -20,30 +20,14 @@ test "a level of one place has no confusion" {
   expect survey_of("floor . moss\n|.").worst.is_empty()
 }
 
-// Walks two players in step, in every direction at once. Returns the first number of steps after
-// which they can be told different things.
-fn steps_to_tell_apart(facts: model.Facts, a: Place, b: Place) -> Size? {
-  var pairs = Set.of([(a, b)])
-  for steps in 0..=facts.size {
-    if pairs.any(pair => facts[pair.0] != facts[pair.1]) { return steps }
-    for (first, second) in pairs.keys() {
-      for (_, east, south) in model.compass {
-        next = ((first.0 + east, first.1 + south), (second.0 + east, second.1 + south))
-        if facts.has(next.0) { pairs.add(next) }
-      }
-    }
-  }
-
-  none
-}
-
 fn expect_agreement(world: World) {
   facts = world.facts()
   places = facts.keys()
   found = survey_of(world.file())
   for place in places {
-    needed =
-      places.filter(other => other != place).map(other => steps_to_tell_apart(facts, place, other))
+    needed = places
+      .filter(other => other != place)
+      .map(other => model.steps_to_tell_apart(facts, place, other))
     expected: Confusion = if needed.any(steps => steps is none) {
       :endless
     } else {
