@@ -1,5 +1,6 @@
 // The state of the interface, and what the designer can do to it. There are no ports here.
 import parallel
+import ./advice { Search }
 import ./describe
 import ./grid { Cell, Direction }
 import ./level { Feature, Landmark, Level }
@@ -7,10 +8,18 @@ import ./score { Score }
 import ./survey { Survey }
 import ./walk { Descriptions, Step, Walk }
 
+const none_alike = "No two places in this level sound alike."
+
 pub type MapMode = hidden | candidates | confusion
 
 // A replay shows the walk's first `count` steps.
 pub data Replay { count: Size, is_playing: Bool }
+
+// What the menu of landmarks is open for.
+pub type Purpose = adding | advice
+
+// A search for a landmark's best places, and then the list of what it found.
+pub data Advice { search: Search, is_searching: Bool = true }
 
 pub type App {
   pub readonly level: Frozen<Level>,
@@ -28,7 +37,8 @@ pub type App {
   pub readonly saved_count: Size,
   // This many of the level's landmarks were there before the walk began.
   inherited_count: Size,
-  pub is_choosing_landmark: Bool = false,
+  pub choosing_for: Purpose? = none,
+  pub readonly advice: Advice? = none,
   pub readonly map_mode: MapMode = :hidden,
   // A message about the last key, or nothing.
   pub notice: Text = "",
@@ -54,6 +64,10 @@ pub type App {
       and identical(before.descriptions.value, describe.all_places(without_newest(@level.value)))
   }
   claim @is_before_telling == is_telling(@before, @walk)
+  // Advice is about the level as it is now, and a search goes on only while it has a place to try.
+  claim if @advice is some(open) {
+    identical(open.search.level, @level) and not (open.is_searching and open.search.is_complete())
+  }
   // A replay is the beginning of the walk.
   claim if @replay is some(replay) { 1 <= replay.count < @walk.steps.size }
   // An unsaved landmark stays that way until it's saved or taken away.
@@ -171,9 +185,7 @@ pub fn App.drop_at(edit self, choice: Size) {
 // Starts a walk at the most confusing place, and at the next one down each time after that.
 pub fn App.visit_worst(edit self) {
   worst = @survey.worst
-  if worst.is_empty() {
-    return @notice.add("No two places in this level sound alike.")
-  }
+  if worst.is_empty() { return @notice.add(none_alike) }
 
   cell = worst[@next_worst]
 
@@ -199,7 +211,7 @@ pub fn App.mark_saved(edit self) {
 
 pub fn App.choose_landmark(edit self) {
   @pause()
-  @is_choosing_landmark = true
+  @choosing_for = :adding
 }
 
 pub fn App.add_landmark(edit self, feature: Feature) {
@@ -216,6 +228,7 @@ pub fn App.add_landmark(edit self, feature: Feature) {
   @is_before_telling = is_telling(@before, @walk)
   @survey = Frozen.of(survey.of(@walk.descriptions.value))
   @next_worst = 0
+  @advice = none
   @pause()
   @notice = "Added {feature.label()} here. Press r to replay the walk."
 }
@@ -243,7 +256,51 @@ pub fn App.undo_landmark(edit self) {
   @is_before_telling = is_telling(@before, @walk)
   @survey = Frozen.of(survey.of(@walk.descriptions.value))
   @next_worst = 0
+  @advice = none
   @pause()
+}
+
+// Whether only the advice and the notice differ, so the level and the walk are as they were.
+spec fn App.is_only_advised(self, earlier: App) -> Bool {
+  identical(self, App { ..earlier, advice: @advice, notice: @notice })
+}
+
+pub fn App.ask_for_advice(edit self) {
+  claim identical(@level, old @level) and identical(@walk, old @walk) and @here() == old @here()
+
+  @pause()
+  @map_mode = :confusion
+  @choosing_for = :advice
+}
+
+pub fn App.start_search(edit self, feature: Feature) {
+  claim @is_only_advised(old self)
+
+  if @survey.worst.is_empty() { return @notice.add(none_alike) }
+  @advice = Advice { search: Search.new(@level, @survey.value, feature) }
+}
+
+pub fn App.is_searching(self) -> Bool { @advice is some(open) and open.is_searching }
+
+pub fn App.try_next_place(edit self) {
+  require @is_searching()
+  claim @is_only_advised(old self)
+
+  edit open = @advice else panic("a search is under way")
+  open.search.try_next_place()
+  open.is_searching = not open.search.is_complete()
+  if open.search.is_complete() and open.search.best.is_empty() {
+    @notice = "Adding {open.search.feature.label()} doesn't help anywhere."
+    @advice = none
+  }
+}
+
+// Stops a search, which leaves its list, or else closes the list.
+pub fn App.leave_advice(edit self) {
+  claim @is_only_advised(old self)
+
+  edit open = @advice else return
+  if open.is_searching { open.is_searching = false } else { @advice = none }
 }
 
 pub fn App.is_playing(self) -> Bool { @replay is some(replay) and replay.is_playing }

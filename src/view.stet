@@ -2,7 +2,8 @@
 import io
 import extra/term_ui as ui
 import extra/tui { Key, Run, Style }
-import ./app { App }
+import ./advice_view
+import ./app { App, Purpose }
 import ./grid { Direction }
 import ./level { Feature, Sound }
 import ./map_view
@@ -62,8 +63,10 @@ pub fn show(edit app: App, map_path: Path) {
     false
   })
 
-  before = was(app)
   if app.map_mode == :confusion { scores(app) }
+  if app.advice is not none { return advice_view.show(edit app) }
+
+  before = was(app)
   ui.with_size((_, rows) => {
     // The log gives up a row to the score.
     map_rows = max(rows - rows_beside_map + if app.map_mode == :confusion { 1 } else { 0 }, 3)
@@ -80,7 +83,7 @@ pub fn show(edit app: App, map_path: Path) {
   ui.label(app.notice, style: Style { color: :cyan, bold: true })
   handle_keys(edit app, map_path)
   for line in help { help_line(line) }
-  if app.is_choosing_landmark { landmark_menu(edit app) }
+  if app.choosing_for is some(purpose) { landmark_menu(edit app, purpose) }
 }
 
 // These go above the map, where the menu can't cover them.
@@ -99,6 +102,7 @@ fn handle_keys(edit app: App, map_path: Path) {
   if ui.is_pressed(:char('m')) { app.toggle_map(:candidates) }
   if ui.is_pressed(:char('c')) { app.toggle_map(:confusion) }
   if ui.is_pressed(:char('l')) { app.choose_landmark() }
+  if ui.is_pressed(:char('a')) { app.ask_for_advice() }
   if ui.is_pressed(:char('u')) { app.undo_landmark() }
   if ui.is_pressed(:char('r')) { app.start_replay() }
   if ui.is_pressed(:char('[')) { app.step_back() }
@@ -140,7 +144,7 @@ fn save_landmarks(edit app: App, map_path: Path) {
   app.mark_saved()
 }
 
-fn help_line(keys: [(Text, Text)]) {
+pub fn help_line(keys: [(Text, Text)]) {
   var runs = List<Run>()
   for (key, action) in keys {
     runs.push(Run { text: key, style: Style { bold: true } })
@@ -150,8 +154,13 @@ fn help_line(keys: [(Text, Text)]) {
   ui.styled_text(runs)
 }
 
-fn landmark_menu(edit app: App) {
-  ui.dialog("landmark", "Add a landmark here", () => {
+table menu_title(purpose: Purpose) -> Str {
+  :adding => "Add a landmark here"
+  :advice => "Find the best places for a landmark"
+}
+
+fn landmark_menu(edit app: App, purpose: Purpose) {
+  ui.dialog("landmark", menu_title(purpose), () => {
     for (key, feature) in landmark_choices {
       reach = if feature is :sound(sound) {
         "heard up to {sound.volume - 1} steps away"
@@ -161,12 +170,15 @@ fn landmark_menu(edit app: App) {
 
       ui.label("{key}  {feature.label().pad_end(15)} {reach}")
       if ui.is_pressed(:char(key)) {
-        app.is_choosing_landmark = false
-        app.add_landmark(feature)
+        app.choosing_for = none
+        match purpose {
+          :adding => app.add_landmark(feature)
+          :advice => app.start_search(feature)
+        }
       }
     }
 
-    if ui.is_pressed(:escape, help: "cancel") { app.is_choosing_landmark = false }
+    if ui.is_pressed(:escape, help: "cancel") { app.choosing_for = none }
     ui.key_help()
   })
 }

@@ -10,6 +10,7 @@ const north = "\x1b[A"
 const south = "\x1b[B"
 const east = "\x1b[C"
 const west = "\x1b[D"
+const escape = "\x1b"
 
 fn disk_with_map() -> FakeDisk {
   var disk = FakeDisk.new()
@@ -403,6 +404,116 @@ test "however saves fail, each landmark is in the file once after one succeeds" 
   Disk.restart(Sim.below(9))
   expect Fs.files["map.txt"].utf8_lossy()
     == "{level}landmark 1,1 floor a rubber mat\nlandmark 1,1 {feature}\n"
+}
+
+// Lets a search try up to this many places, and returns the screen.
+fn Rig.search(edit self, count: Size = 1000) -> ignorable Text {
+  for _ in 0..count {
+    if not @app.is_searching() { break }
+    @session.advance(1ms)
+    @press("")
+  }
+
+  @press("")
+}
+
+// Asks for advice on the landmark that has this key, and waits for it.
+fn Rig.ask(edit self, key: Str) -> ignorable Text {
+  @press("a{key}")
+  @search()
+}
+
+// The lines inside the last panel on the screen.
+fn entries(screen: Str) -> List<Text> {
+  lines = screen.lines()
+  top = lines.find_last_where(line => line.starts_with("╭")) else panic("there's no panel")
+  lines[top..]
+    .filter(line => line.starts_with("│"))
+    .map(line => line.replace("│", "").words().list().join(" "))
+}
+
+test "a shows the confusion map, and offers the landmarks that l does" {
+  var rig = Rig.new(cloister)
+  with_map = rig.press("c")
+  screen = rig.press(each("", "c", "m") + "a")
+  expect screen.contains("Score: worst 10 steps") and screen.contains("Find the best places")
+  for (key, feature) in landmark_choices { expect screen.contains("{key}  {feature.label()}") }
+  expect rig.press(escape) == with_map
+}
+
+test "the advice is the same whatever the walk, and pauses a replay" {
+  var rig = Rig.new(cloister)
+  rig.press(each("", "w", "d", "{east.repeat(3)}r]"))
+  here = rig.app.here()
+  expect entries(rig.ask("3")) == [
+    "14,6 worst 2 steps at 16 places, 162 with a look-alike",
+    "10,6 worst 2 steps at 18 places, 173 with a look-alike",
+    "12,6 worst 2 steps at 20 places, 163 with a look-alike",
+    "8,6 worst 2 steps at 20 places, 169 with a look-alike",
+    "16,6 worst 3 steps at 8 places, 161 with a look-alike",
+  ]
+
+  rig.press(escape)
+  rig.session.advance(replay_pace * 2)
+  expect rig.press("").contains("Score: worst 10 steps") and rig.app.here() == here
+}
+
+test "a notice says so if a landmark helps nowhere, or no places sound alike" {
+  (file, notice) = each(
+    ("|.#.#.\nlandmark 1,1 floor a rubber mat", "Adding a rubber mat doesn't help anywhere."),
+    ("|...", "No two places in this level sound alike."),
+  )
+
+  var rig = Rig.new("floor . stone\n{file}")
+  expect rig.ask("4").contains(notice) and rig.press("\r").contains("Score: ")
+  expect rig.app.unsaved_landmarks().is_empty()
+}
+
+test "a search counts its tries, and Escape lists the best so far" {
+  var rig = Rig.new("floor . stone\n|......")
+  expect rig.press("a4").contains("Tried 0 of 6 places")
+  expect rig.search(2).contains("Tried 2 of 6 places")
+  screen = rig.press(escape)
+  expect screen.contains("so far. Tried 2 of 6 places")
+  expect entries(screen) == [
+    "3,1 worst 1 step at 3 places, 3 with a look-alike",
+    "4,1 worst 1 step at 3 places, 3 with a look-alike",
+  ]
+
+  rig.session.advance(1s)
+  expect rig.press("") == screen
+}
+
+test "a stopped search that found nothing doesn't say that nowhere helps" {
+  var rig = Rig.new("floor . stone\n|.#.#.\nlandmark 1,1 floor a rubber mat")
+  count = each(0, 2)
+  rig.press("a4")
+  rig.search(count)
+  screen = rig.press(escape)
+  expect screen.contains("Tried {count} of 3 places")
+  expect entries(screen) == ["No place that was tried helps."]
+  expect rig.press("\r{south}{north}") == screen
+}
+
+test "during a search or a list, q quits and the other keys do nothing" {
+  var rig = Rig.new(cloister)
+  without_advice = rig.press("{east}{east}l4[cmc")
+  rig.press("a3")
+  rig.search(3)
+  is_listing = each(false, true)
+  screen = rig.press(if is_listing { escape } else { "{south}\r" })
+  for key in "amclurnwds[]1\t ".char_list().map(char => "{char}") + [east, west, "\x1b[5~"] {
+    expect rig.press(key) == screen
+  }
+
+  expect Fs.files["map.txt"] == cloister
+  if each(false, true) {
+    rig.press("q")
+    expect rig.session.has_quit()
+  } else {
+    if not is_listing { rig.press(escape) }
+    expect rig.press(escape) == without_advice
+  }
 }
 
 test "a map that's larger than the screen scrolls to the walker" {

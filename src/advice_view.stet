@@ -1,0 +1,52 @@
+// The screen while advice is being searched for or listed, and the few keys that work there.
+import extra/term_ui as ui
+import ./advice { Search }
+import ./app { App }
+import ./map_view
+import ./view
+
+// The list's five entries and its border, and the map's own border.
+const rows_beside_map = 9
+
+pub fn show(edit app: App) {
+  claim never uses files
+
+  handle_keys(edit app)
+  advice = app.advice else return
+  ui.with_size((_, rows) => {
+    map_rows = max(rows - rows_beside_map, 3)
+    map_view.show_confusion(app.level.value, app.survey.value, app.here(), map_rows)
+    if advice.is_searching { progress(advice.search) } else { list(advice.search) }
+  })
+
+  view.help_line([("Escape", if advice.is_searching { "stop" } else { "close" }), ("q", "quit")])
+}
+
+fn handle_keys(edit app: App) {
+  if ui.is_pressed(:escape) { app.leave_advice() }
+  if ui.is_pressed(:char('q')) { ui.quit() }
+
+  // One try takes as long as adding a landmark, so keys are read after each.
+  if app.is_searching() and ui.every("search", 1ms) { app.try_next_place() }
+}
+
+fn progress(search: Search) {
+  ui.panel("Looking for the best places for {search.feature.label()}", padding: (1, 0), () => {
+    ui.label("Tried {tried(search)}, the worst first.")
+    ui.progress_bar(search.tried_count, search.places.size)
+  })
+}
+
+fn tried(search: Search) -> Text {
+  "{search.tried_count.with_commas()} of {search.places.size.with_commas()} places"
+}
+
+fn list(search: Search) {
+  extent = if search.is_complete() { "" } else { " so far. Tried {tried(search)}" }
+  ui.panel("Best for {search.feature.label()}{extent}", padding: (1, 0), () => {
+    if search.best.is_empty() { ui.label("No place that was tried helps.") }
+    for suggestion in search.best {
+      ui.label("{"{suggestion.cell}".pad_end(9)} {suggestion.survey.score}")
+    }
+  })
+}
