@@ -1,5 +1,6 @@
 // The screen while advice is being searched for or listed, and the few keys that work there.
 import extra/term_ui as ui
+import extra/tui { Style }
 import ./advice { Search }
 import ./app { App }
 import ./map_view
@@ -13,16 +14,30 @@ pub fn show(edit app: App) {
 
   handle_keys(edit app)
   advice = app.advice else return
+  suggestion = app.suggestion()
   ui.with_size((_, rows) => {
     map_rows = max(rows - rows_beside_map, 3)
-    map_view.show_confusion(app.level.value, app.survey.value, app.here(), map_rows)
-    if advice.is_searching { progress(advice.search) } else { list(advice.search) }
+    survey = suggestion?.survey else app.survey
+    map_view.show_confusion(app.level.value, survey.value, app.here(), map_rows, suggestion?.cell)
+    if advice.is_searching { progress(advice.search) } else { list(advice.search, advice.selected) }
   })
 
-  view.help_line([("Escape", if advice.is_searching { "stop" } else { "close" }), ("q", "quit")])
+  if suggestion is not none {
+    view.help_line([
+      ("Up/Down", "preview another place"),
+      ("Enter", "add it at {map_view.proposal.text}"),
+      ("Escape", "close"),
+      ("q", "quit"),
+    ])
+  } else {
+    view.help_line([("Escape", if advice.is_searching { "stop" } else { "close" }), ("q", "quit")])
+  }
 }
 
 fn handle_keys(edit app: App) {
+  if ui.is_pressed(:up) { app.move_selection(-1) }
+  if ui.is_pressed(:down) { app.move_selection(1) }
+  if ui.is_pressed(:enter) { app.take_advice() }
   if ui.is_pressed(:escape) { app.leave_advice() }
   if ui.is_pressed(:char('q')) { ui.quit() }
 
@@ -41,12 +56,14 @@ fn tried(search: Search) -> Text {
   "{search.tried_count.with_commas()} of {search.places.size.with_commas()} places"
 }
 
-fn list(search: Search) {
+fn list(search: Search, selected: Size) {
   extent = if search.is_complete() { "" } else { " so far. Tried {tried(search)}" }
   ui.panel("Best for {search.feature.label()}{extent}", padding: (1, 0), () => {
     if search.best.is_empty() { ui.label("No place that was tried helps.") }
-    for suggestion in search.best {
-      ui.label("{"{suggestion.cell}".pad_end(9)} {suggestion.survey.score}")
+    for number, suggestion in search.best {
+      mark = if number == selected { map_view.proposal.text } else { " " }
+      place = "{suggestion.cell}".pad_end(9)
+      ui.label("{mark} {place} {suggestion.survey.score}", Style { reverse: number == selected })
     }
   })
 }

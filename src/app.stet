@@ -1,6 +1,6 @@
 // The state of the interface, and what the designer can do to it. There are no ports here.
 import parallel
-import ./advice { Search }
+import ./advice { Search, Suggestion }
 import ./describe
 import ./grid { Cell, Direction }
 import ./level { Feature, Landmark, Level }
@@ -19,7 +19,7 @@ pub data Replay { count: Size, is_playing: Bool }
 pub type Purpose = adding | advice
 
 // A search for a landmark's best places, and then the list of what it found.
-pub data Advice { search: Search, is_searching: Bool = true }
+pub data Advice { search: Search, is_searching: Bool = true, selected: Size = 0 }
 
 pub type App {
   pub readonly level: Frozen<Level>,
@@ -220,7 +220,11 @@ pub fn App.add_landmark(edit self, feature: Feature) {
   claim @level.landmarks == old @level.landmarks + [Landmark { cell: old @here(), feature }]
   claim @walk.steps.size == old @walk.steps.size and @walk.follows(old @walk)
 
-  landmark = Landmark { cell: @here(), feature }
+  @put_down(Landmark { cell: @here(), feature })
+  @notice = "Added {feature.label()} here. Press r to replay the walk."
+}
+
+fn App.put_down(edit self, landmark: Landmark) {
   @earlier_scores[@level.landmarks.size] = @survey.score
   @level.edit_value(level => level.landmarks.push(landmark))
   @before = @walk
@@ -230,7 +234,6 @@ pub fn App.add_landmark(edit self, feature: Feature) {
   @next_worst = 0
   @advice = none
   @pause()
-  @notice = "Added {feature.label()} here. Press r to replay the walk."
 }
 
 pub fn App.undo_landmark(edit self) {
@@ -301,6 +304,43 @@ pub fn App.leave_advice(edit self) {
 
   edit open = @advice else return
   if open.is_searching { open.is_searching = false } else { @advice = none }
+}
+
+// The list's selected entry, if a list is showing and has any.
+pub fn App.suggestion(self) -> Suggestion? {
+  open = try @advice
+  if open.is_searching or open.search.best.is_empty() { return none }
+  open.search.best[open.selected]
+}
+
+// The selection stops at the ends of the list.
+pub fn App.move_selection(edit self, rows: Int) {
+  claim @is_only_advised(old self)
+
+  edit open = @advice else return
+  if not open.is_searching and 0 <= open.selected + rows < open.search.best.size {
+    open.selected += rows
+  }
+}
+
+pub fn App.take_advice(edit self) {
+  // The level gains just that landmark, and has the very score and map that were shown for it.
+  claim if old @advice is some(open) and old @suggestion() is some(shown) {
+    @level.landmarks
+        == old @level.landmarks + [Landmark { cell: shown.cell, feature: open.search.feature }]
+      and identical(@survey.value, shown.survey.value)
+  } else {
+    identical(self, old self)
+  }
+
+  claim identical(@level.value, Level { ..old @level.value, landmarks: @level.landmarks })
+  claim @walk.steps.size == old @walk.steps.size and @walk.follows(old @walk)
+  claim @here() == old @here()
+
+  (some(open), some(suggestion)) = (@advice, @suggestion()) else return
+  landmark = Landmark { cell: suggestion.cell, feature: open.search.feature }
+  @put_down(landmark)
+  @notice = "Added {landmark.feature.label()} at {landmark.cell}. Press r to replay the walk."
 }
 
 pub fn App.is_playing(self) -> Bool { @replay is some(replay) and replay.is_playing }

@@ -19,7 +19,7 @@ claim never uses App.mark_saved except [view.save_landmarks]
 
 // Taking a step reads the whole level. So it's only done for a new step, or when the landmarks have
 // changed, and never just to show a step that has been taken.
-claim never uses Walk.go except [App.go, App.new, App.add_landmark, App.undo_landmark]
+claim never uses Walk.go except [App.go, App.new, App.put_down, App.undo_landmark]
 
 // Walks a level by sound and touch, and finds the places that a blind player can't tell apart.
 data Options { map: cli.File }

@@ -68,6 +68,17 @@ test "landmarks that weren't saved are printed, however the program ends" {
   expect Stdout.out.ends_with("the map file.\nlandmark 2,1 sound 4 ticking clock\n")
 }
 
+test "an advised landmark is printed only if Enter added it" {
+  run_as_written()
+  (key, is_added) = each(("\r", true), ("\x1b", false), ("\x1b[B", false))
+  Stdin.after(1s, "a4")
+  Stdin.after(2s, key)
+  Stdin.after(3s, "q")
+  expect main() == 0 and Fs.files["map.txt"] == corridor
+  printed = Stdout.out.utf8_lossy().cut_text("add these lines to the map file.\n").1 else ""
+  expect printed == if is_added { "landmark 2,1 floor a rubber mat\n" } else { "" }
+}
+
 type Action = step | add_mat | add_clock | undo | save | replay | new_walk
 
 test "each landmark ends up in the file or is printed, once, unless it's taken away" (

@@ -11,6 +11,7 @@ const candidate = Run { text: "? ", style: Style { color: :yellow, reverse: true
 const confused = Run { text: "* ", style: Style { color: :red, reverse: true } }
 const twin = Run { text: "~ ", style: Style { color: :magenta, reverse: true } }
 const trail = Run { text: "o ", style: Style { color: :green } }
+pub const proposal = Run { text: "◆", style: Style { color: :cyan, reverse: true, bold: true } }
 
 // Shows the walk as of its first `count` steps.
 pub fn show_candidates(level: Level, walk: Walk, count: Size, max_rows: Size) {
@@ -18,7 +19,7 @@ pub fn show_candidates(level: Level, walk: Walk, count: Size, max_rows: Size) {
   marks = walk_marks(walk, count)
   ui.panel("@ you at {here}  ? also fits  o your trail  * longest confusion  ~ its twin", () => {
     ui.canvas(height: :fixed(min(level.rows, max_rows)), (edit frame) => {
-      draw(edit frame, level, here, cell => {
+      draw(edit frame, level, here, none, cell => {
         if cell == here {
           walker
         } else if walk.was_candidate(cell, count) {
@@ -41,7 +42,14 @@ fn walk_marks(walk: Walk, count: Size) -> Map<Cell, Run> {
   marks
 }
 
-pub fn show_confusion(level: Level, survey: Survey, here: Cell, max_rows: Size) {
+// If it's a preview, `proposed` is the new landmark's place, which is marked and kept in view.
+pub fn show_confusion(
+  level: Level,
+  survey: Survey,
+  here: Cell,
+  max_rows: Size,
+  proposed: Cell? = none,
+) {
   title = if survey.worst.first() is some(worst) {
     amount = if survey.confusion[worst] is :steps(steps) { "{steps}" } else { "never" }
     "Steps to be sure, at least (# 10+, ! never). Worst: {amount} at {worst}. @ {here}"
@@ -50,7 +58,7 @@ pub fn show_confusion(level: Level, survey: Survey, here: Cell, max_rows: Size) 
   }
 
   ui.panel(title, () => ui.canvas(height: :fixed(min(level.rows, max_rows)), (edit frame) => {
-    draw(edit frame, level, here, cell => {
+    draw(edit frame, level, proposed else here, proposed, cell => {
       if cell == here { walker } else { heat_mark(try survey.confusion.get(cell)) }
     })
   }))
@@ -69,7 +77,7 @@ fn heat_mark(confusion: Confusion) -> Run {
 }
 
 // Each place takes two columns, so that it's about square. A mark is drawn in place of a tile.
-fn draw(edit frame: Frame, level: Level, center: Cell, mark: fn(Cell) -> Run?) {
+fn draw(edit frame: Frame, level: Level, center: Cell, proposed: Cell?, mark: fn(Cell) -> Run?) {
   columns = frame.columns / 2
   left = first_shown(center.column, level.columns, columns)
   top = first_shown(center.row, level.rows, frame.rows)
@@ -90,6 +98,10 @@ fn draw(edit frame: Frame, level: Level, center: Cell, mark: fn(Cell) -> Run?) {
       color: :cyan,
       bold: true,
     })
+  }
+
+  if proposed is some(cell) {
+    frame.put((cell.column - left) * 2 + 1, cell.row - top, proposal.text, proposal.style)
   }
 }
 

@@ -446,7 +446,7 @@ test "the advice is the same whatever the walk, and pauses a replay" {
   rig.press(each("", "w", "d", "{east.repeat(3)}r]"))
   here = rig.app.here()
   expect entries(rig.ask("3")) == [
-    "14,6 worst 2 steps at 16 places, 162 with a look-alike",
+    "◆ 14,6 worst 2 steps at 16 places, 162 with a look-alike",
     "10,6 worst 2 steps at 18 places, 173 with a look-alike",
     "12,6 worst 2 steps at 20 places, 163 with a look-alike",
     "8,6 worst 2 steps at 20 places, 169 with a look-alike",
@@ -476,7 +476,7 @@ test "a search counts its tries, and Escape lists the best so far" {
   screen = rig.press(escape)
   expect screen.contains("so far. Tried 2 of 6 places")
   expect entries(screen) == [
-    "3,1 worst 1 step at 3 places, 3 with a look-alike",
+    "◆ 3,1 worst 1 step at 3 places, 3 with a look-alike",
     "4,1 worst 1 step at 3 places, 3 with a look-alike",
   ]
 
@@ -513,6 +513,106 @@ test "during a search or a list, q quits and the other keys do nothing" {
   } else {
     if not is_listing { rig.press(escape) }
     expect rig.press(escape) == without_advice
+  }
+}
+
+fn selection(screen: Str) -> Text {
+  entries(screen).first_where(entry => entry.starts_with("◆")) else panic("nothing is selected")
+}
+
+// The title and the rows of the map.
+fn drawn_map(screen: Str) -> Text { (screen.cut_text("╭").1 else "").cut_text("╰").0 }
+
+test "Enter adds the selected landmark, and leaves me and my walk where they were" {
+  run_as_written()
+  var rig = Rig.new(cloister)
+  rig.press(east.repeat(3))
+  rig.ask("3")
+  screen = rig.press("\r")
+  expect screen.contains("Added radio at 14,6.") and screen.contains("@ 8,6")
+  expect screen.contains("3 east") and rig.app.walk.steps.size == 4
+  expect screen.contains("Score: worst 2 steps at 16 places, 162 with a look-alike")
+  expect screen.contains("newest landmark: worst 10 steps at 8 places, 194 with a look-alike")
+  if each(false, true) {
+    expect rig.press("u").contains("Score: worst 10 steps at 8 places, 194 with a look-alike")
+  } else {
+    rig.press("s")
+    expect Fs.files["map.txt"] == "{cloister}landmark 14,6 sound 16 radio\n"
+  }
+}
+
+test "an advised landmark is just like one that l puts down on this walk" {
+  var advised = Rig.new(cloister), by_hand = Rig.new(cloister)
+  by_hand.press("{east.repeat(10)}[l3[c")
+  advised.press("{east.repeat(10)}[[")
+  advised.ask("3")
+  advised.press("\r")
+  for key in ["c", "r", "]", "m", "m", east, west, "n", "u"] {
+    expect advised.press(key) == by_hand.press(key)
+  }
+}
+
+test "Up and Down move the selection, and stop at the ends" {
+  run_as_written()
+  var rig = Rig.new(cloister)
+  rig.ask("3")
+  rig.press(each("\r", "\rs"))
+  expect selection(rig.ask("3")).starts_with("◆ 11,6 ")
+  expect selection(rig.press(north)).starts_with("◆ 11,6 ")
+  expect selection(rig.press(south.repeat(6))).starts_with("◆ 10,9 ")
+  expect selection(rig.press(north.repeat(3))).starts_with("◆ 10,3 ")
+  expect rig.press("\r").contains("Added radio at 10,3.")
+}
+
+test "the map previews the selected landmark, and Escape puts it back" {
+  var rig = Rig.new(cloister)
+  as_it_was = rig.press("c")
+  rig.ask("4")
+  screen = rig.press(south)
+  expect selection(screen) == "◆ 11,5 worst 7 steps at 8 places, 193 with a look-alike"
+  expect screen.contains("Worst: 7 at") and drawn_map(screen).lines()[5].contains("▒▒·◆▒▒")
+  expect rig.press(escape) == as_it_was and rig.app.level.landmarks.is_empty()
+}
+
+test "any entry gives the score and the map that were shown for it" (seed: Int) {
+  var rng = random.new(seed)
+  var rig = Rig.new(World.drawn(seed, max_columns: 7, max_rows: 4).file())
+  rig.press(drawn_keys(edit rng, blind_keys + landmark_keys, 6).join("") + "a{1 + rng.below(5)}")
+  rig.search(1 + rng.below(40))
+  if rig.app.is_searching() { rig.press(escape) }
+  if rig.app.suggestion() is none { return }
+
+  preview = rig.press(south.repeat(rng.below(5)))
+  (told, here) = (rig.told().map(step => step.0), rig.app.here())
+  screen = rig.press("\r")
+  (place, some(score)) = selection(preview).trim_prefix("◆ ").cut(' ') else panic("it has no score")
+  expect screen.contains("Score: {score}") and screen.contains(" at {place}. Press r")
+  expect rig.told().map(step => step.0) == told and rig.app.here() == here
+  expect_up_to_date(rig.app)
+
+  // The landmark's own symbol has taken the place of the mark.
+  expect drawn_map(preview).count("◆") == 1
+  expect drawn_map(preview).replace("◆", "♪").replace("≡", "♪")
+    == drawn_map(screen).replace("≡", "♪")
+}
+
+test "the list and the selected place are in view, however far that is from me" {
+  // Only these five sealed cells sound alike, and they're spread over 120 by 60.
+  var file = "floor . stone\nfloor , moss\nstart 60,30\nlandmark 60,30 floor rug"
+  for row in 1..=60 {
+    file.add(match row {
+      1 | 60 => "\n|.{"#".repeat(118)}."
+      30 => "\n|{"#".repeat(59)},#."
+      else => "\n|#"
+    })
+  }
+
+  var rig = Rig.new(file)
+  rig.ask("4")
+  for number, place in ["1,1", "120,1", "62,30", "1,60", "120,60"] {
+    screen = rig.press(if number == 0 { "" } else { south })
+    expect entries(screen).size == 5 and selection(screen).starts_with("◆ {place} ")
+    expect drawn_map(screen).contains("·◆")
   }
 }
 
