@@ -40,9 +40,33 @@ fn handle_keys(edit app: App) {
   if ui.is_pressed(:enter) { app.take_advice() }
   if ui.is_pressed(:escape) { app.leave_advice() }
   if ui.is_pressed(:char('q')) { ui.quit() }
+  if app.is_searching() { keep_searching(edit app) }
+}
 
-  // One try takes as long as adding a landmark, so keys are read after each.
-  if app.is_searching() and ui.every("search", 1ms) { app.try_next_place() }
+// One try takes as long as adding a landmark, so keys are read after each.
+fn keep_searching(edit app: App) {
+  // If Escape and another key are pressed during one try, they're read together as Alt and that
+  // key.
+  ui.on_event(event => {
+    :key(key, :alt) = event else return false
+    app.leave_advice()
+    if key == :char('q') { ui.quit() }
+    true
+  })
+
+  advice = app.advice else return
+  if advice.is_searching
+      and ui.after("try {advice.search.tried_count}", pace(advice.last_try_time)) {
+    started = Clock.monotonic()
+    app.try_next_place()
+    app.note_try_time(Clock.monotonic() - started)
+  }
+}
+
+// How long after one try began the next should begin. A timer that's due goes ahead of the keys,
+// and Escape takes 50 ms to recognize, so without a gap it would wait for two more tries.
+fn pace(try_time: Duration) -> Duration {
+  if try_time > 200ms { try_time + 100ms } else { 1ms }
 }
 
 fn progress(search: Search) {

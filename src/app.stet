@@ -19,7 +19,12 @@ pub data Replay { count: Size, is_playing: Bool }
 pub type Purpose = adding | advice
 
 // A search for a landmark's best places, and then the list of what it found.
-pub data Advice { search: Search, is_searching: Bool = true, selected: Size = 0 }
+pub data Advice {
+  search: Search,
+  is_searching: Bool = true,
+  last_try_time: Duration = 0s,
+  selected: Size = 0,
+}
 
 pub type App {
   pub readonly level: Frozen<Level>,
@@ -296,6 +301,12 @@ pub fn App.try_next_place(edit self) {
     @notice = "Adding {open.search.feature.label()} doesn't help anywhere."
     @advice = none
   }
+}
+
+pub fn App.note_try_time(edit self, time: Duration) {
+  claim @is_only_advised(old self)
+
+  if edit @advice is some(open) { open.last_try_time = time }
 }
 
 // Stops a search, which leaves its list, or else closes the list.

@@ -484,6 +484,28 @@ test "a search counts its tries, and Escape lists the best so far" {
   expect rig.press("") == screen
 }
 
+test "a slow try is followed by time to read the keys" {
+  var rig = Rig.new("floor . stone\n|......")
+  rig.press("a4")
+  now = Clock.monotonic()
+  for time in [now, now + 2s] { Clock.monotonic.answer_next(time) }
+  rig.search(1)
+  rig.session.advance(2s + 60ms)
+  expect rig.press("").contains("Tried 1 of 6 places")
+  rig.session.advance(40ms)
+  expect rig.press("").contains("Tried 2 of 6 places")
+}
+
+test "Escape isn't lost if another key follows it during the same try" {
+  var rig = Rig.new("floor . stone\n|......")
+  rig.press("a4")
+  rig.search(2)
+  key = each("q", "\r", "x")
+  rig.press(escape + key)
+  expect not rig.app.is_searching() and rig.session.has_quit() == (key == "q")
+  expect rig.app.level.landmarks.is_empty()
+}
+
 test "a stopped search that found nothing doesn't say that nowhere helps" {
   var rig = Rig.new("floor . stone\n|.#.#.\nlandmark 1,1 floor a rubber mat")
   count = each(0, 2)
