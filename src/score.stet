@@ -15,7 +15,8 @@ pub Score is Shown {
   fn text(self) -> Text {
     if @alike_count == 0 { return "no look-alikes" }
     worst = if @worst is :steps(steps) { steps.with_noun("step", "steps") } else { "never" }
-    "worst {worst} at {@worst_count.with_noun("place", "places")}, {@alike_count} with a look-alike"
+    places = @worst_count.with_noun("place", "places")
+    "worst {worst} at {places}, {@alike_count.with_commas()} with a look-alike"
   }
 }
 

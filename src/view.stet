@@ -88,7 +88,8 @@ pub fn show(edit app: App, map_path: Path) {
 
 // These go above the map, where the menu can't cover them.
 fn scores(app: App) {
-  ui.text("Score: {app.survey.score}")
+  // A preview's own score is in the list.
+  ui.text("{if app.suggestion() is none { "Score" } else { "Score now" }}: {app.survey.score}")
   if app.score_before() is some(score) {
     ui.text("Without the newest landmark: {score}", style: Style { dim: true })
   }

@@ -218,6 +218,7 @@ test "c gives the level's score" {
     ("floor . stone\n|.#.#.", "worst never at 3 places, 3 with a look-alike"),
     ("floor . stone\n|....", "worst 1 step at 2 places, 2 with a look-alike"),
     ("floor . stone\n|...", "no look-alikes"),
+    ("floor . stone\n|{".#".repeat(1000)}", "worst never at 1,000 places, 1,000 with a look-alike"),
   )
 
   var rig = Rig.new(file)
@@ -592,6 +593,7 @@ test "the map previews the selected landmark, and Escape puts it back" {
   rig.ask("4")
   screen = rig.press(south)
   expect selection(screen) == "◆ 11,5 worst 7 steps at 8 places, 193 with a look-alike"
+  expect screen.contains("Score now: worst 10 steps at 8 places")
   expect screen.contains("Worst: 7 at") and drawn_map(screen).lines()[5].contains("▒▒·◆▒▒")
   expect rig.press(escape) == as_it_was and rig.app.level.landmarks.is_empty()
 }
