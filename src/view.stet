@@ -17,16 +17,18 @@ const replay_pace = 700ms
 const help: List<List<(Text, Text)>> = [
   [
     ("arrows", "walk"),
+    ("Page Up/Page Down", "scroll"),
     ("[ ]", "step"),
     ("r", "replay"),
     ("n", "new walk"),
-    ("w", "worst place"),
     ("d", "drop me"),
   ],
   [
+    ("w", "worst place"),
     ("m", "map"),
-    ("c", "confusion map"),
+    ("c", "confusion"),
     ("l", "landmark"),
+    ("a", "advice"),
     ("u", "undo"),
     ("s", "save"),
     ("q", "quit"),

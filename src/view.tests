@@ -42,6 +42,14 @@ test "each step gets a description and a count of the places that fit" {
   expect rig.press(west).contains("sure after 3 steps")
 }
 
+test "the help names every key, in two lines of 80 columns" {
+  var rig = Rig.new(cloister)
+  expect rig.press("").lines().last_items(2).map(line => line.trim()) == [
+    "arrows walk  Page Up/Page Down scroll  [ ] step  r replay  n new walk  d drop me",
+    "w worst place  m map  c confusion  l landmark  a advice  u undo  s save  q quit",
+  ]
+}
+
 test "a bump is reported until the next key" {
   var rig = Rig.new(cloister)
   expect rig.press(each(north, south)).contains("Bump.")
