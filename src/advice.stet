@@ -23,7 +23,7 @@ pub type Search {
   pub readonly tried_count: Size = 0,
   pub readonly best: List<Suggestion> = [],
 }
-  claim @to_beat == survey_of(@level.value).score
+  claim @to_beat == survey.of(describe.all_places(@level.value)).score
   // Every place where the walker can stand gets one try.
   claim every cell: Cell { @places.has(cell) == @level.can_stand_at(cell) }
   claim @places.all_distinct(cell => cell) and @tried_count <= @places.size
@@ -75,7 +75,9 @@ fn survey_with(level: Level, cell: Cell, feature: Feature) -> Survey {
 
 // `current` is the level's survey as it is.
 pub fn Search.new(level: Frozen<Level>, current: Survey, feature: Feature) -> Search {
-  proved require identical(current, survey_of(level.value))
+  proved require identical(current, survey.of(describe.all_places(level.value)))
+  proved require every cell: Cell { current.confusion.has(cell) == level.can_stand_at(cell) }
+  proved require survey.is_worst_first(current.confusion, current.worst)
   claim identical(result.level, level) and result.feature == feature and result.tried_count == 0
 
   // It begins with the worst places.
@@ -85,7 +87,16 @@ pub fn Search.new(level: Frozen<Level>, current: Survey, feature: Feature) -> Se
   Search { level, feature, to_beat: current.score, places: Frozen.of(current.worst + others) }
 }
 
-pub fn Search.is_complete(self) -> Bool { @tried_count == @places.size }
+pub fn Search.is_complete(self) -> Bool {
+  // After a full search, no better place has been missed anywhere in the level.
+  claim every cell: Cell {
+    if result and @level.can_stand_at(cell) {
+      is_accounted_for(@best, @to_beat, cell, survey_with(@level.value, cell, @feature).score)
+    }
+  }
+
+  @tried_count == @places.size
+}
 
 pub fn Search.try_next_place(edit self) {
   require not @is_complete()

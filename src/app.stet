@@ -54,6 +54,8 @@ pub type App {
   claim identical(@walk.descriptions.value, describe.all_places(@level.value))
   claim identical(@survey.value, survey.of(@walk.descriptions.value))
   claim every cell: Cell { @walk.descriptions.has(cell) == @level.can_stand_at(cell) }
+  claim every cell: Cell { @survey.confusion.has(cell) == @level.can_stand_at(cell) }
+  claim survey.is_worst_first(@survey.confusion, @survey.worst)
   claim every count, score in @earlier_scores {
     count < @level.landmarks.size and score == score_of(with_first(@level.value, count))
   }
@@ -283,6 +285,7 @@ pub fn App.ask_for_advice(edit self) {
 
 pub fn App.start_search(edit self, feature: Feature) {
   claim @is_only_advised(old self)
+  claim @survey.worst.is_empty() or (@advice is some(open) and open.search.feature == feature)
 
   if @survey.worst.is_empty() { return @notice.add(none_alike) }
   @advice = Advice { search: Search.new(@level, @survey.value, feature) }
@@ -347,6 +350,9 @@ pub fn App.take_advice(edit self) {
   claim identical(@level.value, Level { ..old @level.value, landmarks: @level.landmarks })
   claim @walk.steps.size == old @walk.steps.size and @walk.follows(old @walk)
   claim @here() == old @here()
+
+  // Taking advice never makes the level worse, or leaves it no better.
+  claim identical(self, old self) or score.is_better(@survey.score, old @survey.score)
 
   (some(open), some(suggestion)) = (@advice, @suggestion()) else return
   landmark = Landmark { cell: suggestion.cell, feature: open.search.feature }

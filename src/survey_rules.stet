@@ -45,7 +45,7 @@ spec fn is_right(descriptions: Map<Cell, Text>, cell: Cell, confusion: Confusion
   }
 }
 
-spec fn is_worst_first(confusion: Map<Cell, Confusion>, worst: [Cell]) -> Bool {
+pub spec fn is_worst_first(confusion: Map<Cell, Confusion>, worst: [Cell]) -> Bool {
   (every cell: Cell {
     worst.has(cell) == (confusion.get(cell) is some(found) and found != :steps(0))
   })
