@@ -1,27 +1,19 @@
 // Types into the built program, PROGRAM, on a terminal of its own, and checks what it draws.
 //
-// The map is a bare hall of 250,000 places. That's the hard case, since nearly every place in it is
-// a candidate at every step.
+// The large maps are bare halls. That's the hard case, since nearly every place in one is a
+// candidate at every step.
 import exec
 import io
-import net
 import settings
 import tasks
 import extra/tui
 
-const side = 500
+const cloister: Str = embed "../levels/cloister.txt"
 
-// Plays the program's output on `screen`, which is a terminal emulator, until that shows `text`.
-fn wait_for(terminal: net.Conn, edit screen: tui.Pane, text: Str) {
-  started = Clock.monotonic()
-  while not screen.frame(0).text().contains(text) {
-    if Clock.monotonic() - started > 60s { panic("it took over a minute to show {text}") }
-    output = tasks.limit_waits(60s, () => terminal.next()) catch _ { none }
-    _ = screen.push(output else panic("it didn't show {text}, but {screen.frame(0).text()}"))
-  }
-}
+// `screen` is a terminal emulator, which the program's output is played on.
+type Session { child: exec.Child, screen: tui.Pane }
 
-fn main() {
+fn Session.new(map: Str) -> Session {
   program = settings.program("PROGRAM") else panic("PROGRAM isn't set")
   options = exec.Start {
     input: :terminal,
@@ -31,11 +23,53 @@ fn main() {
     input_permit: exec.any_input(),
   }
 
-  hall = "floor . moss\nstart 250,250\n" + "|{".".repeat(side)}\n".repeat(side)
-  io.save("map.txt", hall)
+  io.save("map.txt", map)
   :started(child) = exec.start("{program} map.txt", options) else panic("it didn't start")
-  terminal = Exec.stream(child, :input) else panic("it has no terminal")
-  var screen = tui.Pane.new(80, 24, 0)
+  Session { child, screen: tui.Pane.new(80, 24, 0) }
+}
+
+fn Session.send(self, keys: Str) {
+  terminal = Exec.stream(@child, :input) else panic("it has no terminal")
+  terminal.add(keys.bytes)
+}
+
+// Returns none once the program has closed its terminal.
+fn Session.next_output(self) -> List<u8>? {
+  terminal = Exec.stream(@child, :input) else panic("it has no terminal")
+  tasks.limit_waits(60s, () => terminal.next())
+}
+
+fn Session.text(self) -> Text { @screen.frame(0).text() }
+
+fn Session.read_output(edit self, awaited: Str) {
+  output = @next_output() catch _ { none }
+  _ = @screen.push(output else panic("it didn't show {awaited}, but {@text()}"))
+}
+
+// Types the keys, and waits until the screen shows `text`.
+fn Session.press(edit self, keys: Str, text: Str, limit: Duration = 60s) {
+  started = Clock.monotonic()
+  @send(keys)
+  while not @text().contains(text) {
+    @read_output(text)
+    if Clock.monotonic() - started > limit { panic("it took over {limit} to show {text}") }
+  }
+}
+
+fn Session.quit(edit self) {
+  @send("q")
+
+  // Read to the end, since it can't end while the terminal's buffer is full.
+  while @next_output() is some(output) { _ = @screen.push(output) }
+  if not exec.wait_for_end(@child) is :exited(0) { panic("it didn't end cleanly") }
+}
+
+fn rows_of_hall(side: Size) -> Text { "|{".".repeat(side)}\n".repeat(side) }
+
+fn walk_a_large_hall() {
+  side = 500
+  hall = "floor . moss\nstart 250,250\n" + rows_of_hall(side)
+  var session = Session.new(hall)
   inner = side - 2
   steps: List<(Text, Text)> = [
     ("", "unsure among {inner * inner} places"),
@@ -48,17 +82,59 @@ fn main() {
     ("[".repeat(150), "Paused at step 10 of 160"),
   ]
 
-  for (keys, expected) in steps {
-    terminal.add(keys.bytes)
-    wait_for(terminal, edit screen, expected)
-  }
-
-  terminal.add("q".bytes)
-
-  // Read to the end, since it can't end while the terminal's buffer is full.
-  while tasks.limit_waits(60s, () => terminal.next()) is not none {}
-  if not exec.wait_for_end(child) is :exited(0) { panic("it didn't end cleanly") }
+  for (keys, expected) in steps { session.press(keys, expected) }
+  session.quit()
   if io.read_text("map.txt") != "{hall}landmark 260,250 floor a rubber mat\n" {
     panic("it didn't save the landmark")
   }
+}
+
+fn advise_on_the_cloister() {
+  var session = Session.new(cloister)
+  session.press("", "unsure among 10 places")
+  session.press("a3", "16,6      worst 3 steps at 8 places", limit: 2s)
+  session.press("\r", "Added radio at 14,6.")
+  session.quit()
+  if not session.text().contains("landmark 14,6 sound 16 radio") { panic("it printed no radio") }
+}
+
+// Returns a session in which a long search has got under way.
+fn long_search() -> Session {
+  var session = Session.new("floor . stone\n" + rows_of_hall(200))
+  session.press("", "sure from the start")
+  session.press("l4", "Added a rubber mat")
+  session.press("a3", " of 40,000 places")
+  while tried_count(session.text()) < 5 { session.read_output("five tries") }
+  session
+}
+
+fn tried_count(screen: Str) -> Int {
+  (screen.cut_text("Tried ").1 else "").cut(' ').0.to_int() else 0
+}
+
+fn stop_a_long_search() {
+  var session = long_search()
+  session.press("\x1b", "Enter add it", limit: 1s)
+  screen = session.text()
+  if tried_count(screen) < 5 { panic("the list doesn't say how many were tried: {screen}") }
+
+  entry = screen.lines().first_where(line => line.starts_with("│ ◆")) else panic("it lists nothing")
+  score = entry.replace("│", "").words().list()[2..].join(" ")
+  session.press("\r", "Score: {score}")
+  session.quit()
+}
+
+fn quit_a_long_search() {
+  var session = long_search()
+  started = Clock.monotonic()
+  session.quit()
+  if Clock.monotonic() - started > 1s { panic("it took over a second to quit") }
+  if not session.text().contains("landmark 1,1 floor a rubber mat") { panic("it printed no mat") }
+}
+
+fn main() {
+  walk_a_large_hall()
+  advise_on_the_cloister()
+  stop_a_long_search()
+  quit_a_long_search()
 }
