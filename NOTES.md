@@ -37,8 +37,9 @@ None.
 - If the disk fails just as a save ends, the landmarks may be in the file and still count as unsaved. Saving again then adds only those that the file doesn't end with. Taking one away leaves its line there, and quitting prints it.
 - A save replaces the file. It follows a symbolic link, but another hard link keeps the old text. While another copy of the program is saving the same file, the screen waits for it.
 - Walks aren't saved.
-- A level with no look-alikes scores better than any other.
+- A level with no look-alikes scores better than any other. While the map previews advice, the scores above it are still those of the level as it is.
 - Advice tries the landmark at every place where I can stand, the worst first, including doorways and places that have a landmark. Unsaved landmarks count, and the walk doesn't.
 - Advice lists only places that make the score better. Ties go to the lower row, and then the lower column.
 - If a full search finds nothing, or no places sound alike, a notice says so and there's no list to close. A search that's stopped always gives a list, and Enter does nothing if that's empty.
 - During a search or a list, only Escape and `q` work, and in a list Up, Down and Enter. The advice takes the place of the walk's log and summary, and the confusion map stays showing afterward.
+- During a search, Alt and a key counts as Escape, since a terminal sends Escape and then that key in just the same way. If the key is `q` it also quits.

@@ -11,12 +11,28 @@ Press → three times. Three places still fit all that you've been told, and `m`
 |-|-|
 | Arrows | Take a step. Up is north. **Fits** counts the places where you might be. |
 | `m` | Show or hide the map, with the candidates, the walk's most confusing stretch, and a twin that sounds the same |
-| `c` | Show or hide the whole level's confusion. A 7 means that some look-alike sounds the same on every walk of under 7 steps. |
+| `c` | Show or hide the whole level's confusion and its score. A 7 means that some look-alike sounds the same on every walk of under 7 steps. |
 | `l`, `u` | Add a landmark at the step that's shown, or take away the newest unsaved one |
+| `a` | Ask where a landmark would help most |
 | `r`, `[`, `]` | Replay the walk, or go back or forward a step. **Was** is the same walk without the newest landmark, or `?` if that would give away where you are. |
 | `n`, `w`, `d` | Start a new walk here, at the next of the worst places, or anywhere |
 | Page Up, Page Down | Scroll the descriptions |
 | `s`, `q` | Add your landmarks to the map file, or quit and print any that are unsaved |
+
+## Asking for advice
+A level's **score** is the worst number on its confusion map, how many places have that number, and how many have a look-alike. Scores are compared in that order. Lower is better, and "never" is worse than any number. The cloister's is "worst 10 steps at 8 places, 194 with a look-alike".
+
+Press `a`, and then `3` for the radio. It's tried at every place where you can stand, and up to five that make the score better are listed:
+
+    ◆ 14,6      worst 2 steps at 16 places, 162 with a look-alike
+      10,6      worst 2 steps at 18 places, 173 with a look-alike
+      12,6      worst 2 steps at 20 places, 163 with a look-alike
+      8,6       worst 2 steps at 20 places, 169 with a look-alike
+      16,6      worst 3 steps at 8 places, 161 with a look-alike
+
+↑ and ↓ choose one, and the map shows the confusion as it would be with the radio at the ◆. Enter adds it there, as an unsaved landmark, and you stay where you are. Escape adds nothing.
+
+On a large level the search counts the places that it has tried, and begins with the worst. Escape stops it and lists the best so far.
 
 ## A map file
 
@@ -44,6 +60,8 @@ The proofs start from the level once it's loaded, and stop short of the screen. 
 - **Sounds.** Every fixture and sound landmark is a source, and nothing else is. A sound's volume is that of its loudest open route, less 1 for each step and each closed door's amount. A description names just the sounds that reach you, as loud, clear or faint by that volume, with the way of every route that's so loud. It names the floor that's on top.
 - **The longest confusion.** Its twin is a real walk elsewhere that gets the same words. No such stretch is longer, or as long and earlier.
 - **The confusion map.** A number is the fewest steps in which each look-alike can be told apart, by a walk of its own, and `!` means that one never can be. The worst places are listed in order. No walk makes you sure sooner than the map says, provided that places that sound alike are blocked in the same ways.
+- **The score.** Its three figures are those of the confusion map, and the score without the newest landmark is that of the same level less that landmark.
+- **Advice.** Adding a listed landmark gives exactly the score and the confusion map that the list holds for it, and that score is better than the level's was. You stay where you are, and your walk keeps its steps. The list is best first, with ties by row and then column. After a full search, no place that's left out is better than one in it, or helps at all if it has fewer than five. After a stopped one, that holds of the places that were tried. Asking, searching, moving the selection and closing the list change neither the level nor the walk, and the advice's screen uses no file.
 - **Replays.** After any key, the replay and the Was walk make the same moves through the same places as your walk. At each step of a replay, the candidates and the longest confusion are those of the walk up to there. Was is the same level less the newest landmark, and no description or confusion map is out of date. A landmark never changes where you can stand.
 - **The hidden map.** Two walks in one level that make the same moves and get the same words have the same counts, and the same confusion at each step.
 - **Saving.** A save reads the file again and keeps every byte of it, and nothing else writes to a file. A landmark stays unsaved until a save of it succeeds or you take it away.
@@ -52,9 +70,17 @@ The proofs start from the level once it's loaded, and stop short of the screen. 
 The new text has to load as the same level as the file did, with nothing added but the new landmarks, or the save is refused. It's proved that no save skips this check. That a good save passes it is only tested.
 
 ## What's only tested
-- Against a slow model, on generated levels of up to 9 by 6 with landmarks: reading the map, which places are neighbors, each whole description, including its Touch and Door sentences, and the log in each frame of a replay. The model also checks the volumes, the candidates and both confusion measures.
+- Against a slow model, on generated levels of up to 9 by 6 with landmarks: reading the map, which places are neighbors, each whole description, including its Touch and Door sentences, and the log in each frame of a replay. The model also checks the volumes, the candidates and both confusion measures, and on levels of up to 15 places, the score and the advice after each try.
 - On generated levels: that places that sound alike are blocked in the same ways, and that with the map hidden the screen's text is the same from each of them, including Was and the notices of `w` and `d`.
 - By examples and random keys: mistakes in a map, that invisible characters don't count in a name, what each key does, the drawn maps, and that each landmark is saved or printed once.
+- For advice: that the screen shows the list's scores and the selected entry's map, that only Enter adds a landmark, that the list and the place are both in view, and on the built program, how soon it answers.
 - By simulation: saving during a crash, on a failing disk, or at the same time as someone else, and that saving again after a failure repeats no landmark.
 
+## Limits
+Nothing is saved unasked. Unsaved landmarks are printed when you quit, but closing the terminal loses them.
+
+Names go into descriptions as they are, and one that imitates the wording isn't refused. A fixture called "wall north and" can make places sound alike that are blocked in different ways. A bump then tells them apart without ruling one out, and the confusion map and the advice can't be relied on.
+
 A map has no size limit. Loading one or adding a landmark takes about 0.1 s at 200 by 200, and 1 to 3 s at 1,000 by 1,000, which needs about 400 MB to load and over 800 MB with landmarks. A step takes up to 2 ms and 0.15 s at those sizes, and adding or taking away a landmark takes each step of the walk again.
+
+Advice takes about as long for each place as adding a landmark does. A full search takes 0.4 s in the cloister and about a quarter of an hour at 200 by 200. At 1,000 by 1,000 it tries a place a second and needs about 1 GB, so stop it with Escape.
