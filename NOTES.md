@@ -1,7 +1,8 @@
 # Notes
 
 ## Open questions
-None.
+1. What should `f` do if the new map blocks my walk? For now it reloads, keeps the walk up to the first move that's blocked, and says so. If there's nowhere to stand where the walk began, a new one begins at the file's start.
+2. What should `f` do if there's no longer anywhere to stand at an unsaved landmark? It could be neither added nor saved there, and dropping it would break rule 7. So for now the reload is refused until I change the map or take the landmark away.
 
 ## Rules that must always hold
 1. Where I really am is always among the candidates.
@@ -14,6 +15,8 @@ None.
 8. The advice is true: adding a listed landmark gives exactly the score and the map that were shown for it.
 9. After a full search, no place that's left out of the list is better than one in it, or helps at all if the list has fewer than five.
 10. Asking for advice changes neither my level, my walk nor my file until I press Enter.
+11. After a reload, every description, number and piece of advice is that of the file as it was just read, with my unsaved landmarks added.
+12. Reloading never writes to my file, and a reload that fails changes nothing but the notice.
 
 ## Other rules
 - The player knows north, so she moves and hears by the compass.
@@ -33,13 +36,18 @@ None.
 - With the map hidden, Was shows `?` while the candidates would have sounded different without the newest landmark, unless it was put down on this walk.
 - In a replay, an arrow only skips to the end. Choosing a landmark pauses the replay.
 - Of several floor landmarks at one place, the last is the one that's felt.
-- A save is refused if the file's tiles have changed since it was loaded, or it's no longer a valid map, or the landmarks wouldn't load again as they are.
-- If the disk fails just as a save ends, the landmarks may be in the file and still count as unsaved. Saving again then adds only those that the file doesn't end with. Taking one away leaves its line there, and quitting prints it.
+- A save is refused if the file's tiles have changed since it was last loaded, or it's no longer a valid map, or the landmarks wouldn't load again as they are.
+- If the disk fails just as a save ends, the landmarks may be in the file and still count as unsaved. Saving again then adds only those that the file doesn't end with. Taking one away leaves its line there, and quitting prints it. A reload counts as saved the ones that a save wouldn't add again, even if I typed their lines myself.
 - A save replaces the file. It follows a symbolic link, but another hard link keeps the old text. While another copy of the program is saving the same file, the screen waits for it.
 - Walks aren't saved.
+- A reload keeps the walk and the unsaved landmarks by column and row, so they don't move with a room if I insert a row above it.
+- A reload pauses a replay at the step that's shown, or ends it if the walk no longer goes beyond that step. `w` then begins again at the worst place.
+- After a reload, a saved landmark still counts as put down on this walk only if its line is as it was, and no landmark that I typed comes after it.
+- The notice of a reload gives the earlier score even while the map is hidden, since that's a fact about the level. It gives an unsaved landmark's place only while a map is showing.
+- A notice that's too long for one line takes more.
 - A level with no look-alikes scores better than any other. While the map previews advice, the scores above it are still those of the level as it is.
 - Advice tries the landmark at every place where I can stand, the worst first, including doorways and places that have a landmark. Unsaved landmarks count, and the walk doesn't.
 - Advice lists only places that make the score better. Ties go to the lower row, and then the lower column.
 - If a full search finds nothing, or no places sound alike, a notice says so and there's no list to close. A search that's stopped always gives a list, and Enter does nothing if that's empty.
-- During a search or a list, only Escape and `q` work, and in a list Up, Down and Enter. The advice takes the place of the walk's log and summary, and the confusion map stays showing afterward.
+- In a menu, `f` does nothing. During a search or a list, only Escape and `q` work, and in a list Up, Down and Enter. The advice takes the place of the walk's log and summary, and the confusion map stays showing afterward.
 - During a search, Alt and a key counts as Escape, since a terminal sends Escape and then that key in just the same way. If the key is `q` it also quits.
