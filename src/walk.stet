@@ -145,19 +145,22 @@ pub spec fn Walk.follows(self, other: Walk) -> Bool {
   }
 }
 
-// Takes the steps again, and gets these descriptions for them.
+// Takes the steps again, as far as there's somewhere to stand, and gets these descriptions for
+// them.
 pub fn Walk.retraced(self, descriptions: Descriptions) -> Walk {
-  proved require every cell: Cell { descriptions.has(cell) == @descriptions.has(cell) }
+  proved require descriptions.has(@steps[0].cell)
   claim identical(result.descriptions, descriptions)
 
-  // It takes the very same steps.
-  claim result.steps.size == @steps.size and result.follows(self)
+  // It takes the very same steps, and stops short only at one that's blocked.
+  claim result.follows(self)
+  claim result.steps.size == @steps.size or not descriptions.has(@steps[result.steps.size].cell)
 
   var again = Walk.new(descriptions, @steps[0].cell)
   for number in 1..@steps.size {
     invariant again.steps.size == number and identical(again.descriptions, descriptions)
     invariant again.follows(self)
 
+    if not descriptions.has(@steps[number].cell) { break }
     again.repeat(@steps[number])
   }
 
@@ -174,7 +177,7 @@ pub fn Walk.repeat(edit self, step: Step) {
   claim @last().cell == step.cell and @last().direction == step.direction
 
   direction = step.direction else panic("only a walk's start has no direction")
-  if not @go(direction) { panic("a landmark never blocks the way") }
+  if not @go(direction) { panic("there's somewhere to stand at that step") }
 }
 
 // Moves each candidate, and keeps those that arrive somewhere with this description.

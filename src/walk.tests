@@ -24,6 +24,16 @@ test "a closed door can be walked through" {
   expect walk.go(:east) and walk.go(:east) and walk.last().cell == Cell { column: 3, row: 1 }
 }
 
+test "a walk is retraced in another level as far as its first blocked move" {
+  var walk = start_at("{model.legend}|....", 1, 1)
+  for move in [Direction.east, :east, :west, :west] { expect walk.go(move) }
+  (row, columns): (Text, List<Size>) =
+    each((",=/#", [1, 2, 3, 2, 1]), ("..#.", [1, 2]), ("..", [1, 2]), (".F..", [1]))
+
+  again = walk.retraced(start_at("{model.legend}|{row}", 1, 1).descriptions)
+  expect again.steps.map(step => step.cell.column) == columns
+}
+
 test "descriptions that differ by one letter aren't alike" {
   walk = start_at("floor a moss\nfloor b moss\nfloor c Moss\n|a#b#c", 1, 1)
   expect walk.candidates.keys().map(cell => cell.column) == [1, 3]
