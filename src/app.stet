@@ -29,7 +29,7 @@ pub data Advice {
 pub type App {
   pub readonly level: Frozen<Level>,
   pub readonly survey: Frozen<Survey>,
-  // The level's score when it had fewer landmarks, by how many it had. These are kept so that
+  // The level's score with fewer landmarks, by how many. These are kept until a reload, so that
   // taking a landmark away needs no second survey.
   earlier_scores: Map<Size, Score>,
   pub readonly walk: Walk,
@@ -59,9 +59,7 @@ pub type App {
   claim every count, score in @earlier_scores {
     count < @level.landmarks.size and score == score_of(with_first(@level.value, count))
   }
-  claim every count in max(@saved_count - 1, 0)..@level.landmarks.size {
-    @earlier_scores.has(count)
-  }
+  claim @level.landmarks.is_empty() or @earlier_scores.has(@level.landmarks.size - 1)
   // The two walks that are compared differ in the newest landmark, and in nothing else.
   claim (@before is none) == @level.landmarks.is_empty()
   claim if @before is some(before) {
@@ -79,7 +77,7 @@ pub type App {
   claim if @replay is some(replay) { 1 <= replay.count < @walk.steps.size }
   // An unsaved landmark stays that way until it's saved or taken away.
   claim @saved_count <= @level.landmarks.size
-  claim every method except [mark_saved, undo_landmark] {
+  claim every method except [mark_saved, undo_landmark, reload] {
     @saved_count == old @saved_count and (old @level.landmarks).is_prefix_of(@level.landmarks)
   }
 
@@ -87,6 +85,13 @@ pub fn App.new(take level: Level) -> App {
   claim identical(result.level.value, level) and result.unsaved_landmarks().is_empty()
 
   walk = Walk.new(described(level), level.start)
+  App.with_walk(level, walk)
+}
+
+// Works out all the rest from a level and a walk in it.
+fn App.with_walk(take level: Level, take walk: Walk) -> App {
+  proved require identical(walk.descriptions.value, describe.all_places(level))
+
   before = walk_without_newest(level, walk)
 
   // A survey takes about half the time of loading a level, so the two are done side by side.
@@ -263,11 +268,63 @@ pub fn App.undo_landmark(edit self) {
   @inherited_count = min(@inherited_count, @level.landmarks.size)
   @walk = @before else panic("a level with a landmark has a walk without it")
   @before = walk_without_newest(@level.value, @walk)
+  if @before is some(before) and not @earlier_scores.has(@level.landmarks.size - 1) {
+    @earlier_scores[@level.landmarks.size - 1] = survey.of(before.descriptions.value).score
+  }
+
   @is_before_telling = is_telling(@before, @walk)
   @survey = Frozen.of(survey.of(@walk.descriptions.value))
   @next_worst = 0
   @advice = none
   @pause()
+}
+
+// An unsaved landmark at a place where a map has nowhere to stand.
+pub data Stranded { landmark: Landmark }
+
+// Goes on in the level that the map file has now, with the same walk and unsaved landmarks.
+pub fn App.reload(edit self, take in_file: Level) {
+  unsaved = @unsaved_landmarks()
+  if unsaved.first_where(landmark => not in_file.can_stand_at(landmark.cell)) is some(landmark) {
+    fail Stranded { landmark }
+  }
+
+  saved_count = in_file.landmarks.size
+  var level = in_file
+  level.landmarks.extend(unsaved)
+
+  descriptions = described(level)
+  is_same_walk = descriptions.has(@walk.steps[0].cell)
+  walk = if is_same_walk {
+    @walk.retraced(descriptions)
+  } else {
+    Walk.new(descriptions, level.start)
+  }
+
+  var notice = "Map reloaded. Score before: {@survey.score}."
+  if not is_same_walk {
+    notice.add(" There's nowhere to stand where your walk began, so this is a new one.")
+  } else if walk.steps.size < @walk.steps.size {
+    notice.add(" Step {walk.steps.size} is blocked now, so your walk ends before it.")
+  }
+
+  count = @shown().size
+  replay: Replay? = if count < walk.steps.size { Replay { count, is_playing: false } } else { none }
+  own_count = if is_same_walk {
+    min(unsaved.size, @level.landmarks.size - @inherited_count)
+  } else {
+    0
+  }
+
+  inherited_count = level.landmarks.size - own_count
+  self = App {
+    ..App.with_walk(level, walk),
+    replay,
+    saved_count,
+    inherited_count,
+    map_mode: @map_mode,
+    notice,
+  }
 }
 
 // Whether only the advice and the notice differ, so the level and the walk are as they were.

@@ -17,9 +17,9 @@ import ./walk { Walk }
 claim never uses files except [files.read, saving.save]
 claim never uses App.mark_saved except [view.save_landmarks]
 
-// Taking a step reads the whole level. So it's only done for a new step, or when the landmarks have
+// Taking a step reads the whole level. So it's only done for a new step, or when the level has
 // changed, and never just to show a step that has been taken.
-claim never uses Walk.go except [App.go, App.new, App.put_down, App.undo_landmark]
+claim never uses Walk.go except [App.go, App.new, App.put_down, App.undo_landmark, App.reload]
 
 // Walks a level by sound and touch, and finds the places that a blind player can't tell apart.
 data Options { map: cli.File }

@@ -3,9 +3,10 @@ import io
 import extra/term_ui as ui
 import extra/tui { Key, Run, Style }
 import ./advice_view
-import ./app { App, Purpose }
+import ./app { App, Purpose, Stranded }
 import ./grid { Direction }
 import ./level { Feature, Sound }
+import ./map_file
 import ./map_view
 import ./saving
 import ./walk { Step, Walk }
@@ -82,7 +83,7 @@ pub fn show(edit app: App, map_path: Path) {
   })
 
   summary(app.walk, before)
-  ui.label(app.notice, style: Style { color: :cyan, bold: true })
+  ui.text(app.notice, style: Style { color: :cyan, bold: true })
   handle_keys(edit app, map_path)
   for line in help { help_line(line) }
   if app.choosing_for is some(purpose) { landmark_menu(edit app, purpose) }
@@ -120,7 +121,24 @@ fn handle_keys(edit app: App, map_path: Path) {
   if ui.is_pressed(:char('d')) { app.drop_at(Random.below(app.walk.descriptions.size)) }
 
   if ui.is_pressed(:char('s')) { save_landmarks(edit app, map_path) }
+  if ui.is_pressed(:char('f')) { reload_map(edit app, map_path) }
   if ui.is_pressed(:char('q')) { ui.quit() }
+}
+
+fn reload_map(edit app: App, map_path: Path) {
+  app.reload(map_file.parse(io.read_text(map_path))) catch e {
+    reason = match e {
+      io.Error(problem) => "the map can't be read: {problem}"
+      map_file.MapError(mistake) => "{mistake}"
+      Stranded { landmark } => {
+        // The walker may be standing there.
+        place = if app.map_mode == :hidden { "" } else { ", at {landmark.cell}" }
+        "there's nowhere to stand where you put {landmark.feature.label()}{place}. Change the map, or take that landmark away with u."
+      }
+    }
+
+    app.notice = "Not reloaded: {reason}"
+  }
 }
 
 fn save_landmarks(edit app: App, map_path: Path) {

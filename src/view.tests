@@ -533,7 +533,7 @@ test "during a search or a list, q quits and the other keys do nothing" {
   rig.search(3)
   is_listing = each(false, true)
   screen = rig.press(if is_listing { escape } else { "{south}\r" })
-  for key in "amclurnwds[]1\t ".char_list().map(char => "{char}") + [east, west, "\x1b[5~"] {
+  for key in "amclurnwdsf[]1\t ".char_list().map(char => "{char}") + [east, west, "\x1b[5~"] {
     expect rig.press(key) == screen
   }
 
@@ -646,6 +646,192 @@ test "the list and the selected place are in view, however far that is from me" 
     expect entries(screen).size == 5 and selection(screen).starts_with("◆ {place} ")
     expect drawn_map(screen).contains("·◆")
   }
+}
+
+const open_doors: Text = cloister.replace("door + closed 4", "door + open")
+const radio = "landmark 14,6 sound 16 radio\n"
+
+fn write_map(file: Str) { Fs.files["map.txt"] = copy file.bytes }
+
+// Changes the map file, and presses f.
+fn Rig.reload(edit self, file: Str) -> ignorable Text {
+  write_map(file)
+  @press("f")
+}
+
+// The cloister after three steps east, with its confusion map showing.
+fn Rig.walked() -> Rig {
+  var rig = Rig.new(cloister)
+  rig.press("{east.repeat(3)}c")
+  rig
+}
+
+fn counts(walk: Walk?) -> List<Size> {
+  (walk else panic("there's no such walk")).steps.map(step => step.candidate_count)
+}
+
+// The screen as one line, so that it doesn't matter where a notice wraps.
+fn unwrapped(screen: Str) -> Text { screen.words().list().join(" ") }
+
+fn is_only_notified(app: App, take earlier: App) -> Bool {
+  var expected = earlier
+  expected.notice = app.notice
+  app == expected
+}
+
+fn expect_open_doors(edit rig: Rig) {
+  screen = rig.press("")
+  expect screen.contains("@ 8,6") and counts(rig.app.walk) == [7, 4, 2, 2]
+  expect screen.contains("Door: open north and south")
+  expect rig.app.walk.steps[2].description.contains("Door: open north and south")
+  expect screen.contains("Score: worst 7 steps at 8 places, 171 with a look-alike")
+  expect screen.contains(
+    "Map reloaded. Score before: worst 10 steps at 8 places, 194 with a look-alike"
+  )
+  expect selection(rig.ask("3")) == "◆ 15,6 worst 1 step at 114 places, 114 with a look-alike"
+}
+
+test "f reloads the map and keeps my walk, and nothing else does" {
+  run_as_written()
+  var rig = Rig.walked()
+  screen = rig.press("")
+  write_map(open_doors)
+  rig.session.advance(1h)
+  expect rig.press("cc") == screen and counts(rig.app.walk) == [10, 6, 3, 3]
+  rig.press("f")
+  expect_open_doors(edit rig)
+  expect Fs.files["map.txt"] == open_doors
+}
+
+test "an unsaved landmark is kept, and can be saved after a reload" {
+  run_as_written()
+  var rig = Rig.walked()
+  rig.press("l2")
+  write_map(open_doors)
+  expect rig.press("s").contains("Not saved: the map in the file has changed")
+  screen = rig.press("f")
+  expect counts(rig.app.before) == [7, 4, 2, 2] and counts(rig.app.walk) == [3, 2, 1, 1]
+  expect screen.contains("Score: worst 2 steps at 12 places, 141 with a look-alike")
+  expect screen.contains("newest landmark: worst 7 steps at 8 places, 171 with a look-alike")
+  expect rig.press("s").contains("Saved 1 landmark") and rig.app.unsaved_landmarks().is_empty()
+  expect Fs.files["map.txt"] == "{open_doors}landmark 8,6 sound 9 wind chimes\n"
+}
+
+test "the file's landmarks count as saved, and can be moved or deleted" {
+  run_as_written()
+  var rig = Rig.walked()
+  expect rig.reload("{cloister}{radio}").contains("Score: worst 2 steps at 16 places, 162 with")
+  expect rig.press("u").contains("no unsaved landmark")
+  moved = "{cloister}{radio.replace("14,6", "10,6")}"
+  expect rig.reload(moved).contains("Score: worst 2 steps at 18 places, 173 with")
+  screen = rig.reload(cloister)
+  expect screen.contains("Score: worst 10 steps at 8 places, 194 with")
+  expect not screen.contains("Was") and not screen.contains("Without")
+}
+
+test "my unsaved landmarks come after the file's" {
+  run_as_written()
+  var rig = Rig.walked()
+  rig.press("l4")
+  screen = rig.reload("{cloister}{radio}")
+  expect screen.contains("Score: worst 2 steps at 12 places, 161 with")
+  expect screen.contains("newest landmark: worst 2 steps at 16 places, 162 with")
+  expect rig.app.unsaved_landmarks().map(landmark => landmark.feature) == [:floor("a rubber mat")]
+
+  screen_after = rig.press("u")
+  expect screen_after.contains("Score: worst 2 steps at 16 places, 162 with")
+  expect screen_after.contains("newest landmark: worst 10 steps at 8 places, 194 with")
+  expect rig.press("u").contains("no unsaved landmark")
+}
+
+test "a file that can't be used changes nothing but the notice" {
+  run_as_written()
+  var rig = Rig.walked()
+  rig.press(each("", "r"))
+  earlier = copy rig.app
+  screen = rig.reload(cloister.replace("door + closed 4", "door + ajar"))
+  expect screen.contains("Not reloaded: line 9: expected door SYMBOL open, or")
+  expect is_only_notified(rig.app, earlier)
+
+  _ = Fs.files.swap_remove("map.txt")
+  expect rig.press("f").contains("Not reloaded: the map can't be read") and Fs.files.is_empty()
+  expect is_only_notified(rig.app, earlier)
+
+  rig.press("]]]")
+  rig.reload(open_doors)
+  expect_open_doors(edit rig)
+}
+
+test "a replay pauses where it is, whatever the file's start" {
+  run_as_written()
+  var rig = Rig.walked()
+  rig.press(each("[[", "r"))
+  rig.session.advance(replay_pace)
+  rig.press("")
+  rig.reload(cloister.replace("start 5,6", "start 2,2"))
+  rig.session.advance(replay_pace * 2)
+  expect rig.press("").contains("Paused at step 1 of 3") and rig.press("").contains("@ 6,6")
+  expect rig.press("]]").contains("@ 8,6") and rig.app.replay is none
+}
+
+test "in a menu, a search or a list, f does nothing" {
+  run_as_written()
+  var rig = Rig.walked()
+  write_map(open_doors)
+  rig.press(each("l", "a", "a3"))
+  screen = rig.search(each(2, 1000))
+  expect rig.press("f") == screen and screen.contains("worst 10 steps at 8 places, 194 with")
+  expect rig.press(escape).contains("worst 10 steps at 8 places, 194 with")
+}
+
+test "the rows can change too" {
+  run_as_written()
+  var rig = Rig.new("floor . stone\nstart 2,1\n|.....")
+  rig.press("{east}{east}c")
+  expect counts(rig.app.walk) == [3, 2, 1]
+  screen = rig.reload("floor . stone\nstart 2,1\n|........")
+  expect counts(rig.app.walk) == [6, 5, 4]
+  expect screen.contains("Score: worst 3 steps at 2 places, 6 with a look-alike")
+  for _ in 0..4 { expect not rig.press(east).contains("Bump") }
+  expect rig.press(east).contains("Bump")
+}
+
+test "the map stays shown or hidden, and w begins again at the worst place" {
+  run_as_written()
+  var rig = Rig.new(cloister)
+  screen = rig.press(each("", "m", "c") + "w")
+  rig.press("ww")
+  expect rig.press("fw") == screen
+}
+
+test "a walk ends before a step that's blocked now, or begins anew if its start is" {
+  run_as_written()
+  var rig = Rig.new("floor . stone\nstart 2,1\n|......")
+  rig.press("{east.repeat(3)}[m")
+  (row, notice, column) = each(
+    ("....#.", "Step 3 is blocked now, so your walk ends before it.", 4),
+    ("..#...", "Step 1 is blocked now, so your walk ends before it.", 2),
+    (".#....", "There's nowhere to stand where your walk began, so this is a new one.", 1),
+  )
+
+  screen = unwrapped(rig.reload("floor . stone\n|{row}"))
+  expect screen.contains("Score before: worst 2 steps at 2 places, 4 with a look-alike. {notice}")
+  expect screen.contains("you at {column},1") and rig.app.replay is none
+  expect_up_to_date(rig.app)
+}
+
+test "a map with nowhere to stand at an unsaved landmark isn't used until that's taken away" {
+  run_as_written()
+  var rig = Rig.new("floor . stone\n|....")
+  (key, place) = each(("", ""), ("m", ", at 3,1"))
+  rig.press("{east}{east}l2{key}")
+  earlier = copy rig.app
+  screen = unwrapped(rig.reload("floor . stone\nsound F 3 fountain\n|..{each("#.", "F.", "")}"))
+  expect screen.contains(
+    "Not reloaded: there's nowhere to stand where you put wind chimes{place}. "
+  )
+  expect is_only_notified(rig.app, earlier)
+  expect rig.press("uf").contains("Map reloaded.")
 }
 
 test "a map that's larger than the screen scrolls to the walker" {
