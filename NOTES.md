@@ -37,7 +37,7 @@
 - In a replay, an arrow only skips to the end. Choosing a landmark pauses the replay.
 - Of several floor landmarks at one place, the last is the one that's felt.
 - A save is refused if the file's tiles have changed since it was last loaded, or it's no longer a valid map, or the landmarks wouldn't load again as they are.
-- If the disk fails just as a save ends, the landmarks may be in the file and still count as unsaved. Saving again then adds only those that the file doesn't end with. Taking one away leaves its line there, and quitting prints it. A reload counts as saved the ones that a save wouldn't add again, even if I typed their lines myself.
+- If the disk fails just as a save ends, the landmarks may be in the file and still count as unsaved. Saving again then adds only those that the file doesn't end with. Taking one away leaves its line there, and quitting prints it. A reload takes those lines for the unsaved landmarks, so they still count once, and as unsaved. But a line that I typed is a landmark of its own, even if an unsaved one is just like it.
 - A save replaces the file. It follows a symbolic link, but another hard link keeps the old text. While another copy of the program is saving the same file, the screen waits for it.
 - Walks aren't saved.
 - A reload keeps the walk and the unsaved landmarks by column and row, so they don't move with a room if I insert a row above it.

@@ -4,6 +4,7 @@ import ./advice { Search, Suggestion }
 import ./describe
 import ./grid { Cell, Direction }
 import ./level { Feature, Landmark, Level }
+import ./saving
 import ./score { Score }
 import ./survey { Survey }
 import ./walk { Descriptions, Step, Walk }
@@ -40,6 +41,8 @@ pub type App {
   pub readonly replay: Replay? = none,
   // The level's first landmarks are in its file, and this is how many.
   pub readonly saved_count: Size,
+  // Whether a save has failed since the last that worked, so that it may have left lines behind.
+  pub has_failed_save: Bool = false,
   // This many of the level's landmarks were there before the walk began.
   inherited_count: Size,
   pub choosing_for: Purpose? = none,
@@ -219,6 +222,7 @@ pub fn App.unsaved_landmarks(self) -> [Landmark] { @level.landmarks[@saved_count
 pub fn App.mark_saved(edit self) {
   @notice = "Saved {@unsaved_landmarks().size.with_noun("landmark", "landmarks")} in the map file."
   @saved_count = @level.landmarks.size
+  @has_failed_save = false
 }
 
 pub fn App.choose_landmark(edit self) {
@@ -289,8 +293,9 @@ pub fn App.reload(edit self, take in_file: Level) {
     fail Stranded { landmark }
   }
 
-  saved_count = in_file.landmarks.size
+  saved_count = in_file.landmarks.size - @left_by_failed_save(in_file.landmarks)
   var level = in_file
+  level.landmarks.truncate(saved_count)
   level.landmarks.extend(unsaved)
 
   descriptions = described(level)
@@ -321,9 +326,20 @@ pub fn App.reload(edit self, take in_file: Level) {
     ..App.with_walk(level, walk),
     replay,
     saved_count,
+    has_failed_save: @has_failed_save,
     inherited_count,
     map_mode: @map_mode,
     notice,
+  }
+}
+
+// How many of the file's last landmarks are really the unsaved ones. They stay unsaved, since they
+// may not have reached the disk.
+fn App.left_by_failed_save(self, in_file: [Landmark]) -> Size {
+  if @has_failed_save {
+    saving.already_written(in_file, @saved_count, @unsaved_landmarks())
+  } else {
+    0
   }
 }
 

@@ -62,7 +62,7 @@ fn extended(contents: [u8], level: Level, saved_count: Size, landmarks: [Landmar
 
 // A save that failed at its very end has written its lines all the same. Returns how many of the
 // first `landmarks` the file ends with, beyond the saved ones.
-fn already_written(in_file: [Landmark], saved_count: Size, landmarks: [Landmark]) -> Size {
+pub fn already_written(in_file: [Landmark], saved_count: Size, landmarks: [Landmark]) -> Size {
   claim result <= landmarks.size and in_file.ends_with(landmarks[..result])
   claim result == 0 or saved_count + result <= in_file.size
 

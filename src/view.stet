@@ -154,6 +154,7 @@ fn save_landmarks(edit app: App, map_path: Path) {
   }
 
   saving.save(map_path, app.level.value, app.saved_count, app.unsaved_landmarks()) catch e {
+    if e is io.Error(_) { app.has_failed_save = true }
     app.notice = match e {
       saving.Refusal(refusal) => "Not saved: {refusal.reason}."
       io.Error(problem) => "Not saved: {problem}"

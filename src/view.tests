@@ -407,7 +407,8 @@ test "however saves fail, each landmark is in the file once after one succeeds" 
 
   // A designer may put down the same landmark twice, and then it's in the file twice.
   (key, feature) = each(("4", "floor a rubber mat"), ("1", "sound 4 ticking clock"))
-  _ = simulate(() => rig.press("l4sl{key}s"))
+  reload = each("", "f")
+  _ = simulate(() => rig.press("l4s{reload}l{key}s{reload}"))
   rig.press("s")
   expect rig.app.unsaved_landmarks().is_empty()
   Disk.restart(Sim.below(9))
@@ -742,6 +743,26 @@ test "my unsaved landmarks come after the file's" {
   expect screen_after.contains("Score: worst 2 steps at 16 places, 162 with")
   expect screen_after.contains("newest landmark: worst 10 steps at 8 places, 194 with")
   expect rig.press("u").contains("no unsaved landmark")
+}
+
+test "a reload doesn't repeat a landmark that a failed save had already written" {
+  run_as_written()
+  var rig = Rig.new(cloister)
+  Fs.syncs_before_failure = 1
+  expect rig.press("l4s").contains("Not saved")
+  Fs.syncs_before_failure = none
+  rig.press(each("l1f", "fl1f"))
+  expect rig.app.level.landmarks.size == 2 and rig.press("s").contains("Saved 2 landmarks")
+  expect Fs.files["map.txt"].utf8_lossy()
+    == "{cloister}landmark 5,6 floor a rubber mat\nlandmark 5,6 sound 4 ticking clock\n"
+}
+
+test "but an unsaved landmark isn't mistaken for one just like it that I saved or typed" {
+  run_as_written()
+  var rig = Rig.new(cloister)
+  rig.press(each("l4sl4", "l4"))
+  rig.reload("{cloister}landmark 5,6 floor a rubber mat\n")
+  expect rig.app.level.landmarks.size == 2 and rig.app.unsaved_landmarks().size == 1
 }
 
 test "a file that can't be used changes nothing but the notice" {
