@@ -43,7 +43,7 @@ pub type App {
   pub readonly saved_count: Size,
   // Whether a save has failed since the last that worked, so that it may have left lines behind.
   pub has_failed_save: Bool = false,
-  // This many of the level's landmarks were there before the walk began.
+  // This many of the level's landmarks weren't put down on this walk, and the rest were.
   inherited_count: Size,
   pub choosing_for: Purpose? = none,
   pub readonly advice: Advice? = none,
@@ -315,12 +315,7 @@ pub fn App.reload(edit self, take in_file: Level) {
 
   count = @shown().size
   replay: Replay? = if count < walk.steps.size { Replay { count, is_playing: false } } else { none }
-  own_count = if is_same_walk {
-    min(unsaved.size, @level.landmarks.size - @inherited_count)
-  } else {
-    0
-  }
-
+  own_count = if is_same_walk { @still_put_down(level.landmarks) } else { 0 }
   inherited_count = level.landmarks.size - own_count
   self = App {
     ..App.with_walk(level, walk),
@@ -341,6 +336,16 @@ fn App.left_by_failed_save(self, in_file: [Landmark]) -> Size {
   } else {
     0
   }
+}
+
+// How many of the last of these landmarks are the ones that were put down on this walk.
+fn App.still_put_down(self, landmarks: [Landmark]) -> Size {
+  own = @level.landmarks[@inherited_count..]
+  for count in reverse 1..=own.size {
+    if landmarks.ends_with(own.last_items(count)) { return count }
+  }
+
+  0
 }
 
 // Whether only the advice and the notice differ, so the level and the walk are as they were.

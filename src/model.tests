@@ -64,16 +64,38 @@ pub fn World.drawn(seed: Int, max_columns: Int = 9, max_rows: Int = 6) -> World 
 
   standing = world.places().filter(place => world.can_stand(place))
   for _ in 0..rng.below(5) {
-    mark: Mark = if rng.below(3) == 0 {
-      :floor(pick(edit rng, textures))
-    } else {
-      :sound(pick(edit rng, sounds), 1 + rng.below(12))
-    }
-
+    mark = drawn_mark(edit rng)
     world.landmarks.push((standing[rng.below(standing.size)], mark))
   }
 
   world
+}
+
+// Redraws a few places other than 1,1, and deletes and adds some landmarks.
+pub fn World.edited(self, edit rng: random.Rng) -> World {
+  var world = self
+  places = @places()
+  for _ in 0..rng.below(4) {
+    place = places[rng.below(places.size)]
+    if place != (1, 1) { world.pieces[place] = drawn_piece(edit rng) }
+  }
+
+  world.landmarks.retain(landmark => rng.below(4) > 0)
+  for _ in 0..rng.below(3) {
+    world.landmarks.push((places[rng.below(places.size)], drawn_mark(edit rng)))
+  }
+
+  standing = places.filter(place => world.can_stand(place))
+  world.landmarks.retain(landmark => standing.has(landmark.0))
+  world
+}
+
+fn drawn_mark(edit rng: random.Rng) -> Mark {
+  if rng.below(3) == 0 {
+    :floor(pick(edit rng, textures))
+  } else {
+    :sound(pick(edit rng, sounds), 1 + rng.below(12))
+  }
 }
 
 fn drawn_piece(edit rng: random.Rng) -> Piece {

@@ -825,6 +825,55 @@ test "the map stays shown or hidden, and w begins again at the worst place" {
   expect rig.press("fw") == screen
 }
 
+test "after a reload, Was is withheld unless the newest landmark was put down on this walk" {
+  run_as_written()
+  file = "floor . moss\n|........\nstart 6,1\nlandmark 3,1 floor a rubber mat\n"
+  (mat, clock) = ("landmark 6,1 floor a rubber mat\n", "landmark 1,1 sound 1 clock\n")
+  (keys, added, shown) = each(
+    ("", mat, "?→2"),
+    ("l4", "", "5→2"),
+    ("l4", clock, "5→2"),
+    ("l4n", "", "?→2"),
+    ("l4s", mat, "5→2"),
+    ("l4s", clock + mat, "5→2"),
+    ("l4sn", mat, "?→2"),
+    ("l1s", mat, "?→2"),
+    ("l1", mat, "?→2"),
+  )
+
+  var rig = Rig.new(file)
+  write_map(file)
+  rig.press(keys)
+  rig.reload(file + added)
+  expect rig.press(if keys == "l1" { "u" } else { "" }).contains(shown)
+}
+
+test "with the map hidden, a reload looks the same from any two places that sound alike" (
+  seed: Int,
+) {
+  run_as_written()
+  var rng = random.new(seed)
+  single = World.drawn(seed, max_columns: 5, max_rows: 3)
+  file = single.doubled().file()
+  var first = Rig.new(file), second = Rig.new(file)
+  here = rng.below(first.app.walk.descriptions.size)
+  alike = first.places_like(here)
+  first.drop_at(here)
+  second.drop_at(alike[rng.below(alike.size)])
+  expect_same_screens(edit first, edit second, drawn_keys(edit rng, blind_keys, 5))
+
+  // Which walk's start has been walled up is there to be seen, since that walk begins anew.
+  edited = single.edited(edit rng).doubled()
+  starts = [first.app.walk.steps[0].cell, second.app.walk.steps[0].cell]
+  if first.told() != second.told()
+      or not starts.all(cell => edited.can_stand((cell.column, cell.row))) {
+    return
+  }
+
+  write_map(edited.file())
+  expect_same_screens(edit first, edit second, ["f"] + drawn_keys(edit rng, blind_keys, 5))
+}
+
 test "a walk ends before a step that's blocked now, or begins anew if its start is" {
   run_as_written()
   var rig = Rig.new("floor . stone\nstart 2,1\n|......")
