@@ -1,6 +1,7 @@
 // These tests run the real main on a fake terminal. Time is simulated, so waiting takes no time.
 import sockets { FakeSignals }
 import system { FakeDisk, FakeEnv, FakeLog, FakeStdin, FakeStdout }
+import tasks
 import unix { FakeTerminal }
 
 const corridor = "floor . stone\n|......"
@@ -79,7 +80,27 @@ test "an advised landmark is printed only if Enter added it" {
   expect printed == if is_added { "landmark 2,1 floor a rubber mat\n" } else { "" }
 }
 
-type Action = step | add_mat | add_clock | undo | save | replay | new_walk
+test "after a reload, quitting prints just the landmarks that are still unsaved" {
+  run_as_written()
+  edited = "floor . gravel\n|.......\nlandmark 4,1 sound 16 radio\n"
+  mat = "landmark 1,1 floor a rubber mat\n"
+  (keys, saved, unsaved) = each(("fq", "", mat), ("fsq", mat, ""), ("fuq", "", ""))
+  Stdin.after(1s, "l4")
+  Stdin.after(3s, keys)
+  _ = tasks.all(
+    () => main(),
+    () => {
+      _ = tasks.sleep(2s)
+      Fs.files["map.txt"] = copy edited.bytes
+    },
+  )
+
+  expect Fs.files["map.txt"] == "{edited}{saved}"
+  expect (Stdout.out.utf8_lossy().cut_text("add these lines to the map file.\n").1 else "")
+    == unsaved
+}
+
+type Action = step | add_mat | add_clock | undo | save | replay | new_walk | reload
 
 test "each landmark ends up in the file or is printed, once, unless it's taken away" (
   actions: List<Action>,
@@ -111,6 +132,7 @@ test "each landmark ends up in the file or is printed, once, unless it's taken a
       }
       :replay => keys.add("r" + "]".repeat(5))
       :new_walk => keys.add("n")
+      :reload => keys.add("f")
     }
   }
 

@@ -4,6 +4,7 @@ import sim
 import system { FakeDisk, FakeLog }
 import ./map_file
 import ./model { World }
+import ./score
 
 const cloister: Str = embed "../levels/cloister.txt"
 const north = "\x1b[A"
@@ -902,6 +903,61 @@ test "a map with nowhere to stand at an unsaved landmark isn't used until that's
   )
   expect is_only_notified(rig.app, earlier)
   expect rig.press("uf").contains("Map reloaded.")
+}
+
+// The moves that a walk from 1,1 can make before its first bump.
+fn until_blocked(facts: model.Facts, moves: [Text]) -> List<Text> {
+  noticed = model.experience(facts, (1, 1), moves).1
+  moves.first_items((noticed.find("bump") else noticed.size) - 1)
+}
+
+fn expect_as_modeled(walk: Walk?, found: score.Score?, world: World, moves: [Text]) {
+  (some(actual), some(figures)) = (walk, found) else panic("it has no such walk or score")
+  facts = world.facts()
+  expect actual.steps.map(step => step.description) == model.experience(facts, (1, 1), moves).1
+  for number, step in actual.steps {
+    expect step.candidate_count == count_fitting(facts, moves[..number])
+  }
+
+  worst = if figures.worst is :steps(steps) { steps } else { model.never_sure }
+  expect world.score() == (worst, figures.worst_count, figures.alike_count)
+}
+
+test "after any edits, a reload gives the model's words, counts and scores" (seed: Int) {
+  run_as_written()
+  var rng = random.new(seed), in_file = World.drawn(seed, max_columns: 5, max_rows: 3)
+  var rig = Rig.new(in_file.file()), moves = List<Text>()
+  var unsaved = List<(model.Place, model.Mark)>(), loaded = copy in_file
+  for _ in 0..3 {
+    facts = loaded.facts()
+    for _ in 0..4 {
+      way = rng.below(4)
+      rig.press([north, east, south, west][way])
+      moves = until_blocked(facts, moves + [model.compass[way].0])
+      if rng.below(5) == 0 {
+        rig.press("l2")
+        unsaved.push((model.experience(facts, (1, 1), moves).0, :sound("wind chimes", 9)))
+      }
+    }
+
+    in_file = loaded.edited(edit rng)
+    screen = rig.reload(in_file.file())
+    is_usable = unsaved.all(landmark => in_file.can_stand(landmark.0))
+    expect screen.contains(if is_usable { "Map reloaded." } else { "Not reloaded: " })
+    if is_usable { loaded = in_file }
+    moves = until_blocked(loaded.facts(), moves)
+    if rng.below(3) == 0 and unsaved.pop() is not none { rig.press("u") }
+
+    var world = World { ..loaded, landmarks: loaded.landmarks + unsaved }
+    expect_as_modeled(rig.app.walk, rig.app.survey.score, world, moves)
+    if world.landmarks.pop() is not none {
+      expect_as_modeled(rig.app.before, rig.app.score_before(), world, moves)
+    }
+
+    expect rig.app.unsaved_landmarks().size == unsaved.size
+    expect_up_to_date(rig.app)
+    expect Fs.files["map.txt"] == in_file.file()
+  }
 }
 
 test "a map that's larger than the screen scrolls to the walker" {
