@@ -21,17 +21,18 @@ const help: List<List<(Text, Text)>> = [
     ("Page Up/Page Down", "scroll"),
     ("[ ]", "step"),
     ("r", "replay"),
-    ("n", "new walk"),
-    ("d", "drop me"),
+    ("n", "new"),
+    ("d", "drop"),
+    ("m", "map"),
   ],
   [
-    ("w", "worst place"),
-    ("m", "map"),
     ("c", "confusion"),
+    ("w", "worst"),
     ("l", "landmark"),
     ("a", "advice"),
     ("u", "undo"),
     ("s", "save"),
+    ("f", "reload"),
     ("q", "quit"),
   ],
 ]

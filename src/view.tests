@@ -46,8 +46,8 @@ test "each step gets a description and a count of the places that fit" {
 test "the help names every key, in two lines of 80 columns" {
   var rig = Rig.new(cloister)
   expect rig.press("").lines().last_items(2).map(line => line.trim()) == [
-    "arrows walk  Page Up/Page Down scroll  [ ] step  r replay  n new walk  d drop me",
-    "w worst place  m map  c confusion  l landmark  a advice  u undo  s save  q quit",
+    "arrows walk  Page Up/Page Down scroll  [ ] step  r replay  n new  d drop  m map",
+    "c confusion  w worst  l landmark  a advice  u undo  s save  f reload  q quit",
   ]
 }
 
