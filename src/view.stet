@@ -127,7 +127,7 @@ fn handle_keys(edit app: App, map_path: Path) {
 }
 
 fn reload_map(edit app: App, map_path: Path) {
-  app.reload(map_file.parse(io.read_text(map_path))) catch e {
+  app.reload(map_file.parse(read_again(map_path))) catch e {
     reason = match e {
       io.Error(problem) => "the map can't be read: {problem}"
       map_file.MapError(mistake) => "{mistake}"
@@ -140,6 +140,12 @@ fn reload_map(edit app: App, map_path: Path) {
 
     app.notice = "Not reloaded: {reason}"
   }
+}
+
+fn read_again(map_path: Path) -> Text {
+  // Reading a pipe could wait for good, and not even Ctrl-C would get the unsaved landmarks out.
+  if io.stat(map_path) is some(stat) and stat.kind != :file { fail io.error(map_path, :not_file) }
+  io.read_text(map_path)
 }
 
 fn save_landmarks(edit app: App, map_path: Path) {

@@ -89,6 +89,34 @@ fn walk_a_large_hall() {
   }
 }
 
+// `io.save` puts a new file in the old one's place, as many editors do.
+fn reload_a_large_hall() {
+  hall = "start 250,250\n" + rows_of_hall(500)
+  var session = Session.new("floor . moss\n{hall}")
+  session.press("\x1b[C".repeat(10) + "l4l1".repeat(3) + "m", "you at 260,250")
+  io.save("map.txt", "floor . gravel\n{hall}")
+  session.press("f", "Map reloaded.")
+  session.press("[", "On gravel.")
+  session.press("us", "Saved 5 landmarks")
+  session.quit()
+}
+
+fn reload_what_is_no_map() {
+  var session = Session.new(cloister)
+  session.press("l4", "Added a rubber mat")
+  io.remove("map.txt")
+  session.press("f", "no such file")
+  if io.exists("map.txt") { panic("it made a file") }
+
+  _ = exec.run("mkfifo map.txt")
+  session.press("f", "it's a pipe")
+  io.remove("map.txt")
+  io.save("map.txt", cloister)
+  session.press("f", "Map reloaded.")
+  session.quit()
+  if not session.text().contains("landmark 5,6 floor a rubber mat") { panic("it printed no mat") }
+}
+
 fn advise_on_the_cloister() {
   var session = Session.new(cloister)
   session.press("", "unsure among 10 places")
@@ -134,6 +162,8 @@ fn quit_a_long_search() {
 
 fn main() {
   walk_a_large_hall()
+  reload_a_large_hall()
+  reload_what_is_no_map()
   advise_on_the_cloister()
   stop_a_long_search()
   quit_a_long_search()
