@@ -94,6 +94,7 @@ pub fn App.new(take level: Level) -> App {
 // Works out all the rest from a level and a walk in it.
 fn App.with_walk(take level: Level, take walk: Walk) -> App {
   proved require identical(walk.descriptions.value, describe.all_places(level))
+  proved require every cell: Cell { walk.descriptions.has(cell) == level.can_stand_at(cell) }
 
   before = walk_without_newest(level, walk)
 
@@ -288,6 +289,36 @@ pub data Stranded { landmark: Landmark }
 
 // Goes on in the level that the map file has now, with the same walk and unsaved landmarks.
 pub fn App.reload(edit self, take in_file: Level) {
+  // It fails only if an unsaved landmark can't be kept, and then it changes nothing.
+  claim fails
+    == any landmark in old @unsaved_landmarks() { not in_file.can_stand_at(landmark.cell) }
+  claim if fails { identical(self, old self) }
+
+  // No unsaved landmark is lost, moved or counted as saved.
+  claim @unsaved_landmarks() == old @unsaved_landmarks()
+
+  // The level is the file's, and then the unsaved landmarks. The only ones that aren't repeated are
+  // those that a failed save left at the file's end.
+  claim if succeeds {
+    identical(@level.value, Level { ..in_file, landmarks: @level.landmarks })
+      and in_file.landmarks.is_prefix_of(@level.landmarks)
+      and @saved_count <= in_file.landmarks.size
+      and (@saved_count == in_file.landmarks.size or old @has_failed_save)
+  }
+
+  // The walk keeps its steps up to the first that's blocked, and pauses at the one that was shown.
+  claim if succeeds and in_file.can_stand_at(old @walk.steps[0].cell) {
+    @walk.follows(old @walk)
+      and (@walk.steps.size == old @walk.steps.size
+        or not in_file.can_stand_at((old @walk).steps[@walk.steps.size].cell))
+  }
+
+  claim if succeeds {
+    @shown().size == min(old @shown().size, @walk.steps.size) and not @is_playing()
+  }
+
+  claim @map_mode == old @map_mode
+
   unsaved = @unsaved_landmarks()
   if unsaved.first_where(landmark => not in_file.can_stand_at(landmark.cell)) is some(landmark) {
     fail Stranded { landmark }
@@ -346,6 +377,10 @@ fn App.still_put_down(self, landmarks: [Landmark]) -> Size {
   }
 
   0
+}
+
+pub spec fn App.is_only_notified(self, earlier: App) -> Bool {
+  identical(self, App { ..earlier, notice: @notice })
 }
 
 // Whether only the advice and the notice differ, so the level and the walk are as they were.

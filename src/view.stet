@@ -127,6 +127,19 @@ fn handle_keys(edit app: App, map_path: Path) {
 }
 
 fn reload_map(edit app: App, map_path: Path) {
+  claim never uses files except [files.read]
+
+  // What's loaded is the file as it was just read.
+  claim before App.reload(_, level) {
+    last io.read_text(path, _) returned text
+      and path == map_path
+      and (last map_file.parse(parsed) returned found
+        and parsed == text
+        and identical(found, level))
+  }
+
+  claim (App.reload returned _) or app.is_only_notified(old app)
+
   app.reload(map_file.parse(read_again(map_path))) catch e {
     reason = match e {
       io.Error(problem) => "the map can't be read: {problem}"
