@@ -17,6 +17,7 @@ Press → three times. Three places still fit all that you've been told, and `m`
 | `r`, `[`, `]` | Replay the walk, or go back or forward a step. **Was** is the same walk without the newest landmark, or `?` if that would give away where you are. |
 | `n`, `w`, `d` | Start a new walk here, at the next of the worst places, or anywhere |
 | Page Up, Page Down | Scroll the descriptions |
+| `f` | Reload the map file, and keep your walk and your unsaved landmarks |
 | `s`, `q` | Add your landmarks to the map file, or quit and print any that are unsaved |
 
 ## Asking for advice
@@ -33,6 +34,15 @@ Press `a`, and then `3` for the radio. It's tried at every place where you can s
 ↑ and ↓ choose one, and the map shows the confusion as it would be with the radio at the ◆. Enter adds it there, as an unsaved landmark, and you stay where you are. Escape adds nothing.
 
 On a large level the search counts the places that it has tried, and begins with the worst. Escape stops it and lists the best so far.
+
+## Reloading the map
+Keep the map open in an editor, and press `f` when you've saved a change. In the cloister, change `door + closed 4` to `door + open`: the score becomes "worst 7 steps at 8 places, 171 with a look-alike", and the notice gives the one that it had before.
+
+Your walk begins where it began and makes the same moves, and all that's shown is worked out afresh. If a move is blocked now, the walk ends before it, and if there's nowhere to stand where it began, a new one begins at the file's start. The notice says so.
+
+The file's landmarks count as saved. Your unsaved ones come after them, and `s` saves those as usual.
+
+If the file can't be read, has a mistake, or has nowhere to stand at one of your unsaved landmarks, the notice says why and nothing else changes.
 
 ## A map file
 
@@ -63,6 +73,7 @@ The proofs start from the level once it's loaded, and stop short of the screen. 
 - **The score.** Its three figures are those of the confusion map, and the score without the newest landmark is that of the same level less that landmark.
 - **Advice.** Adding a listed landmark gives exactly the score and the confusion map that the list holds for it, and that score is better than the level's was. You stay where you are, and your walk keeps its steps. The list is best first, with ties by row and then column. After a full search, no place that's left out is better than one in it, or helps at all if it has fewer than five. After a stopped one, that holds of the places that were tried. Asking, searching, moving the selection and closing the list change neither the level nor the walk, and the advice's screen uses no file.
 - **Replays.** After any key, the replay and the Was walk make the same moves through the same places as your walk. At each step of a replay, the candidates and the longest confusion are those of the walk up to there. Was is the same level less the newest landmark, and no description or confusion map is out of date. A landmark never changes where you can stand.
+- **Reloading.** The level becomes what the map reader made of the text that was just read, followed by your unsaved landmarks, and all of the above holds of it. Those stay unsaved. Only after a failed save can the file's last landmarks be taken for them, and only if they're the same. If you can still stand where your walk began, it keeps its steps up to the first that's blocked. A replay is paused at the step that was shown, or you're at the walk's end if that comes first. The map stays shown or hidden. A valid map is refused only if it has nowhere to stand at an unsaved landmark. Reloading writes to no file, and one that fails changes nothing but the notice.
 - **The hidden map.** Two walks in one level that make the same moves and get the same words have the same counts, and the same confusion at each step.
 - **Saving.** A save reads the file again and keeps every byte of it, and nothing else writes to a file. A landmark stays unsaved until a save of it succeeds or you take it away.
 
@@ -74,13 +85,14 @@ The new text has to load as the same level as the file did, with nothing added b
 - On generated levels: that places that sound alike are blocked in the same ways, and that with the map hidden the screen's text is the same from each of them, including Was and the notices of `w` and `d`.
 - By examples and random keys: mistakes in a map, that invisible characters don't count in a name, what each key does, the drawn maps, and that each landmark is saved or printed once.
 - For advice: that the screen shows the list's scores and the selected entry's map, that only Enter adds a landmark, that the list and the place are both in view, and on the built program, how soon it answers.
-- By simulation: saving during a crash, on a failing disk, or at the same time as someone else, and that saving again after a failure repeats no landmark.
+- For reloading: that only `f` does it, and not in a menu, a search or a list, the notices, that `w` begins again, when Was is withheld, and that `s` works afterward. The slow model checks the words, counts and scores after generated edits.
+- By simulation: saving during a crash, on a failing disk, or at the same time as someone else, and that saving again after a failure repeats no landmark, even with a reload in between.
 
 ## Limits
 Nothing is saved unasked. Unsaved landmarks are printed when you quit, but closing the terminal loses them.
 
 Names go into descriptions as they are, and one that imitates the wording isn't refused. A fixture called "wall north and" can make places sound alike that are blocked in different ways. A bump then tells them apart without ruling one out, and the confusion map and the advice can't be relied on.
 
-A map has no size limit. Loading one or adding a landmark takes about 0.1 s at 200 by 200, and 1 to 3 s at 1,000 by 1,000, which needs about 400 MB to load and over 800 MB with landmarks. A step takes up to 2 ms and 0.15 s at those sizes, and adding or taking away a landmark takes each step of the walk again.
+A map has no size limit. Loading one or adding a landmark takes about 0.1 s at 200 by 200, and 1 to 3 s at 1,000 by 1,000, which needs about 400 MB to load and over 800 MB with landmarks. A step takes up to 2 ms and 0.15 s at those sizes, and adding or taking away a landmark takes each step of the walk again. So does reloading, which with ten steps and a few landmarks takes about 0.1 s at 200 by 200, and 5 s and 1 GB at 1,000 by 1,000.
 
 Advice takes about as long for each place as adding a landmark does. A full search takes 0.4 s in the cloister and about a quarter of an hour at 200 by 200. At 1,000 by 1,000 it tries a place a second and needs about 1 GB, so stop it with Escape.
