@@ -408,13 +408,28 @@ test "however saves fail, each landmark is in the file once after one succeeds" 
 
   // A designer may put down the same landmark twice, and then it's in the file twice.
   (key, feature) = each(("4", "floor a rubber mat"), ("1", "sound 4 ticking clock"))
-  reload = each("", "f")
-  _ = simulate(() => rig.press("l4s{reload}l{key}s{reload}"))
+  _ = simulate(() => rig.press("l4sl{key}s"))
   rig.press("s")
   expect rig.app.unsaved_landmarks().is_empty()
   Disk.restart(Sim.below(9))
   expect Fs.files["map.txt"].utf8_lossy()
     == "{level}landmark 1,1 floor a rubber mat\nlandmark 1,1 {feature}\n"
+}
+
+test "and that holds with a reload after each save" {
+  level = "floor . moss\n|...\n"
+  write_map(level)
+  var rig = Rig.new(level)
+  for _ in 0..2 {
+    rig.press("l4")
+    _ = simulate(() => rig.press("s"))
+    rig.press("f")
+  }
+
+  rig.press("s")
+  expect rig.app.level.landmarks.size == 2 and rig.app.unsaved_landmarks().is_empty()
+  Disk.restart(Sim.below(9))
+  expect Fs.files["map.txt"].utf8_lossy() == level + "landmark 1,1 floor a rubber mat\n".repeat(2)
 }
 
 // Lets a search try up to this many places, and returns the screen.
