@@ -138,6 +138,8 @@ fn reload_map(edit app: App, map_path: Path) {
         and identical(found, level))
   }
 
+  claim after io.read_text returned _ { map_file.parse called }
+  claim after map_file.parse returned _ { App.reload called }
   claim (App.reload returned _) or app.is_only_notified(old app)
 
   app.reload(map_file.parse(read_again(map_path))) catch e {
