@@ -72,10 +72,12 @@ The proofs start from the level once it's loaded, and stop short of the screen. 
 - **The confusion map.** A number is the fewest steps in which each look-alike can be told apart, by a walk of its own, and `!` means that one never can be. The worst places are listed in order. No walk makes you sure sooner than the map says, provided that places that sound alike are blocked in the same ways.
 - **The score.** Its three figures are those of the confusion map, and the score without the newest landmark is that of the same level less that landmark.
 - **Advice.** Adding a listed landmark gives exactly the score and the confusion map that the list holds for it, and that score is better than the level's was. You stay where you are, and your walk keeps its steps. The list is best first, with ties by row and then column. After a full search, no place that's left out is better than one in it, or helps at all if it has fewer than five. After a stopped one, that holds of the places that were tried. Asking, searching, moving the selection and closing the list change neither the level nor the walk, and the advice's screen uses no file.
-- **Replays.** After any key, the replay and the Was walk make the same moves through the same places as your walk. At each step of a replay, the candidates and the longest confusion are those of the walk up to there. Was is the same level less the newest landmark, and no description or confusion map is out of date. A landmark never changes where you can stand.
-- **Reloading.** The level becomes what the map reader made of the text that was just read, followed by your unsaved landmarks, and all of the above holds of it. Those stay unsaved. The file's last landmarks can be taken for them only if they're the same, and it's only tested that this happens just after a failed save. If you can still stand where your walk began, it keeps its steps up to the first that's blocked. A replay is paused at the step that was shown, or you're at the walk's end if that comes first. The map stays shown or hidden. A valid map that's been read is refused only if it has nowhere to stand at an unsaved landmark. Reloading writes to no file, and one that fails changes nothing but the notice.
-- **The hidden map.** Two walks in one level that make the same moves and get the same words have the same counts, and the same confusion at each step.
-- **Saving.** A save reads the file again and keeps every byte of it, and nothing else writes to a file. A landmark stays unsaved until a save of it succeeds or you take it away.
+- **Replays.** After any key, the replay and the Was walk make the same moves through the same places as your walk. At each step of a replay, the candidates and the longest confusion are those of the walk up to there. (The map draws those. The summary below the log is always of the whole walk.) Was is the same level less the newest landmark, and no description or confusion map is out of date. A landmark never changes where you can stand.
+- **Reloading.** The level becomes the one in the file that was just read, followed by your unsaved landmarks, which stay unsaved. All of the above then holds of it. A valid map is refused only if it has nowhere to stand at an unsaved landmark. A reload writes to no file, and if it fails, only the notice changes.
+  - After a failed save, and until one works, the file's last landmarks are taken for your unsaved ones if they're the same, even if you typed them. They then count once, as unsaved. That this happens at no other time is only tested.
+- **Your walk after a reload.** If you can still stand where it began, it keeps its steps up to the first that's blocked. A replay is paused at the step that was shown, or you're at the walk's end if that comes first. The map stays shown or hidden.
+- **The hidden map.** In one level, two walks that make the same moves and get the same words have the same counts, the same chart of confusion and the same steps as their longest confusion. That nothing else on the screen gives away where you are is only tested.
+- **Saving.** The text that a save makes keeps every byte that the file has just then, and only a save writes to a file. A landmark stays unsaved until a save of it reports success or you take it away. That the text reaches the disk is only tested.
 
 ## What's checked on every save
 The new text has to load as the same level as the file did, with nothing added but the new landmarks, or the save is refused. It's proved that no save skips this check. That a good save passes it is only tested.
