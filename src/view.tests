@@ -920,6 +920,29 @@ test "a map with nowhere to stand at an unsaved landmark isn't used until that's
   expect rig.press("uf").contains("Map reloaded.")
 }
 
+// The cloister with a wall at each of these columns of its gallery, which is row 6.
+fn walled(columns: [Int]) -> Text {
+  tiles = List.filled_by(19, at => if columns.has(at + 2) { "#" } else { "." }).join("")
+  cloister.replace("|#{".".repeat(19)}+", "|#{tiles}+")
+}
+
+test "the notice says how many newer landmarks u would take away before a stranded one" {
+  run_as_written()
+  var rig = Rig.new(cloister)
+  rig.press("{east.repeat(3)}l2{east}l4{east}l1")
+  expect unwrapped(rig.reload(walled([8] + each([], [9], [10])))).contains(
+    "Not reloaded: there's nowhere to stand where you put wind chimes. Change the map, or quit: "
+      + "u would take away 2 newer landmarks first, but quitting prints them all."
+  )
+  expect rig.app.unsaved_landmarks().size == 3
+
+  expect unwrapped(rig.reload(walled([10])))
+    .contains("where you put ticking clock. Change the map, or take that landmark away with u.")
+  expect rig.press("uf").contains("Map reloaded.")
+  expect rig.app.unsaved_landmarks().map(landmark => landmark.feature.label())
+    == ["wind chimes", "a rubber mat"]
+}
+
 // The moves that a walk from 1,1 can make before its first bump.
 fn until_blocked(facts: model.Facts, moves: [Text]) -> List<Text> {
   noticed = model.experience(facts, (1, 1), moves).1
