@@ -943,6 +943,59 @@ test "the notice says how many newer landmarks u would take away before a strand
     == ["wind chimes", "a rubber mat"]
 }
 
+// The number that comes right after these words, if they're on the screen.
+fn number_after(screen: Str, words: Str) -> Int? {
+  (try screen.cut_text(words).1).cut(' ').0.to_int()
+}
+
+test "whichever landmarks are stranded, u does just what the notice says" (seed: Int) {
+  run_as_written()
+  var rng = random.new(seed), rig = Rig.new("floor . stone\n|....")
+  for _ in 0..1 + rng.below(6) {
+    rig.press(drawn_keys(edit rng, [east, east, west], 1)[0] + ["l2", "l4"][rng.below(2)])
+    rig.press(["", "", "m", "c"][rng.below(4)])
+  }
+
+  put_down = copy rig.app.level.landmarks
+  walls = [put_down[rng.below(put_down.size)].cell.column, 1 + rng.below(4)]
+  row = List.filled_by(4, at => if walls.has(at + 1) { "#" } else { "." }).join("")
+  screen = unwrapped(rig.reload("floor . stone\n|{row}"))
+  oldest = put_down.find_where(landmark => walls.has(landmark.cell.column)) else panic("one is")
+  place = if rig.app.map_mode == :hidden { "" } else { ", at {put_down[oldest].cell}" }
+  expect screen.contains("where you put {put_down[oldest].feature.label()}{place}. ")
+
+  newer_count = number_after(screen, "u would take away ") else 0
+  expect screen.contains("take that landmark away with u") == (newer_count == 0)
+  expect screen.contains("quitting prints them all") == (newer_count > 0)
+  expect rig.app.unsaved_landmarks() == put_down
+  rig.press("u".repeat(newer_count + 1))
+  expect rig.app.unsaved_landmarks() == put_down[..oldest]
+  expect rig.press("f").contains("Map reloaded.")
+}
+
+// What the screen may offer, the key that it names, and what that key then has to show.
+const offers: List<(Text, Text, Text)> = [
+  ("Press r to replay the walk.", "r", "Replaying step 0"),
+  ("Press r to replay the walk once it has a step.", "{east}{west}r", "Replaying step 0"),
+  ("Press c to see how bad it is.", "c", "Steps to be sure"),
+  ("Press m to see it.", "m", "Longest confusion"),
+]
+
+test "whenever the screen says to press a key, that key does what it says" (seed: Int) {
+  var rng = random.new(seed), rig = Rig.new("floor . moss\n|........")
+  for key in drawn_keys(edit rng, [east, west, "l4", "l1", "u", "n", "w", "[", "m", "a4"], 12) {
+    rig.press(key)
+    rig.search()
+    screen = unwrapped(rig.press(if rig.app.advice is none { "" } else { "\r" }))
+    made = offers.filter(offer => screen.contains(offer.0))
+    expect made.size == screen.count("Press ")
+    for (_, keys, shown) in made {
+      var trial = Rig { app: rig.app, session: ui.Session.new((80, 24)) }
+      expect trial.press(keys).contains(shown)
+    }
+  }
+}
+
 // The moves that a walk from 1,1 can make before its first bump.
 fn until_blocked(facts: model.Facts, moves: [Text]) -> List<Text> {
   noticed = model.experience(facts, (1, 1), moves).1
