@@ -1,8 +1,7 @@
 # Notes
 
 ## Open questions
-1. What should `f` do if the new map blocks my walk? For now it reloads, keeps the walk up to the first move that's blocked, and says so. If there's nowhere to stand where the walk began, a new one begins at the file's start.
-2. What should `f` do if there's no longer anywhere to stand at an unsaved landmark? It could be neither added nor saved there, and dropping it would break rule 7. So for now the reload is refused until I change the map or take the landmark away.
+None.
 
 ## Rules that must always hold
 1. Where I really am is always among the candidates.
@@ -17,6 +16,7 @@
 10. Asking for advice changes neither my level, my walk nor my file until I press Enter.
 11. After a reload, every description, number and piece of advice is that of the file as it was just read, with my unsaved landmarks added.
 12. Reloading never writes to my file, and a reload that fails changes nothing but the notice.
+13. A notice that suggests a key says truly what it would do.
 
 ## Other rules
 - The player knows north, so she moves and hears by the compass.

@@ -42,7 +42,7 @@ Your walk begins where it began and makes the same moves, and all that's shown i
 
 The file's landmarks count as saved. Your unsaved ones come after them, and `s` saves those as usual.
 
-If the file can't be read, has a mistake, or has nowhere to stand at one of your unsaved landmarks, the notice says why and nothing else changes.
+If the file can't be read, has a mistake, or has nowhere to stand at one of your unsaved landmarks, the notice says why and nothing else changes. Of several such landmarks it names the oldest. Since `u` takes the newest, the notice says how many newer ones it would take away first. Quitting prints them all.
 
 ## A map file
 

@@ -238,7 +238,11 @@ pub fn App.add_landmark(edit self, feature: Feature) {
   claim @walk.steps.size == old @walk.steps.size and @walk.follows(old @walk)
 
   @put_down(Landmark { cell: @here(), feature })
-  @notice = "Added {feature.label()} here. Press r to replay the walk."
+  @notice = "Added {feature.label()} here. {@replay_hint()}"
+}
+
+fn App.replay_hint(self) -> Text {
+  "Press r to replay the walk{if @walk.steps.size == 1 { " once it has a step" } else { "" }}."
 }
 
 fn App.put_down(edit self, landmark: Landmark) {
@@ -284,8 +288,9 @@ pub fn App.undo_landmark(edit self) {
   @pause()
 }
 
-// An unsaved landmark at a place where a map has nowhere to stand.
-pub data Stranded { landmark: Landmark }
+// The oldest unsaved landmark at a place where a map has nowhere to stand, and how many were put
+// down after it.
+pub data Stranded { landmark: Landmark, newer_count: Size }
 
 // Goes on in the level that the map file has now, with the same walk and unsaved landmarks.
 pub fn App.reload(edit self, take in_file: Level) {
@@ -320,8 +325,8 @@ pub fn App.reload(edit self, take in_file: Level) {
   claim @map_mode == old @map_mode
 
   unsaved = @unsaved_landmarks()
-  if unsaved.first_where(landmark => not in_file.can_stand_at(landmark.cell)) is some(landmark) {
-    fail Stranded { landmark }
+  if unsaved.find_where(landmark => not in_file.can_stand_at(landmark.cell)) is some(at) {
+    fail Stranded { landmark: unsaved[at], newer_count: unsaved.size - 1 - at }
   }
 
   saved_count = in_file.landmarks.size - @left_by_failed_save(in_file.landmarks)
@@ -470,7 +475,7 @@ pub fn App.take_advice(edit self) {
   (some(open), some(suggestion)) = (@advice, @suggestion()) else return
   landmark = Landmark { cell: suggestion.cell, feature: open.search.feature }
   @put_down(landmark)
-  @notice = "Added {landmark.feature.label()} at {landmark.cell}. Press r to replay the walk."
+  @notice = "Added {landmark.feature.label()} at {landmark.cell}. {@replay_hint()}"
 }
 
 pub fn App.is_playing(self) -> Bool { @replay is some(replay) and replay.is_playing }

@@ -3,7 +3,7 @@ import io
 import extra/term_ui as ui
 import extra/tui { Key, Run, Style }
 import ./advice_view
-import ./app { App, Purpose, Stranded }
+import ./app { App, MapMode, Purpose, Stranded }
 import ./grid { Direction }
 import ./level { Feature, Sound }
 import ./map_file
@@ -146,15 +146,24 @@ fn reload_map(edit app: App, map_path: Path) {
     reason = match e {
       io.Error(problem) => "the map can't be read: {problem}"
       map_file.MapError(mistake) => "{mistake}"
-      Stranded { landmark } => {
-        // The walker may be standing there.
-        place = if app.map_mode == :hidden { "" } else { ", at {landmark.cell}" }
-        "there's nowhere to stand where you put {landmark.feature.label()}{place}. Change the map, or take that landmark away with u."
-      }
+      Stranded(stranded) => stranded_reason(stranded, app.map_mode)
     }
 
     app.notice = "Not reloaded: {reason}"
   }
+}
+
+fn stranded_reason(stranded: Stranded, map_mode: MapMode) -> Text {
+  // The walker may be standing there.
+  place = if map_mode == :hidden { "" } else { ", at {stranded.landmark.cell}" }
+  way_out = if stranded.newer_count == 0 {
+    "take that landmark away with u"
+  } else {
+    newer = stranded.newer_count.with_noun("newer landmark", "newer landmarks")
+    "quit: u would take away {newer} first, but quitting prints them all"
+  }
+
+  "there's nowhere to stand where you put {stranded.landmark.feature.label()}{place}. Change the map, or {way_out}."
 }
 
 fn read_again(map_path: Path) -> Text {
