@@ -49,9 +49,10 @@ test "it says so if there's no terminal" {
 
 test "a mistake in the map is reported with its line" {
   run_as_written()
-  Fs.files["map.txt"] = copy "floor . stone\n|.x".bytes
+  (rows, mistake) = each(("|.x", "line 2: no floor"), ("|..\n#.\n|..", "line 3: expected a row"))
+  Fs.files["map.txt"] = copy "floor . stone\n{rows}".bytes
   expect main() == 1
-  expect Log.lines.any(line => line.contains("map.txt") and line.contains("line 2: no floor"))
+  expect Log.lines.any(line => line.contains("map.txt") and line.contains(mistake))
 }
 
 test "a missing map is reported" {

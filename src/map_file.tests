@@ -82,6 +82,12 @@ test "a mistake is reported with its line" {
     == "line 5: no floor, sound or door has the symbol x, in column 3"
 }
 
+test "any other line between two rows is a mistake, and the first is reported" {
+  between = each("", "# cellar", "start 1,1", "...", "\nflor", "# cellar\n|...\n")
+  expect complaint("floor . stone\n|...\n{between}\n|...")
+    == "line 3: expected a row that begins with |, since the rows have to stand together"
+}
+
 test "any text is refused, or has a start to stand on" (before: Text, after: Text) {
   level = parse("{before}\n{legend}|.+\n{after}") catch _ { return }
   expect level.can_stand_at(level.start)

@@ -799,6 +799,20 @@ test "a file that can't be used changes nothing but the notice" {
   expect_open_doors(edit rig)
 }
 
+test "a row that has lost its | isn't taken for a comment" {
+  run_as_written()
+  var rig = Rig.walked()
+  lines = cloister.lines()
+  screen = rig.reload((lines[..18] + [lines[18].trim_prefix("|")] + lines[19..]).join("\n"))
+  expect screen.contains("Not reloaded: line 19: ")
+  expect screen.contains("Score: worst 10 steps at 8 places, 194 with a look-alike")
+}
+
+test "a | alone is a row of wall" {
+  var rig = Rig.new("# Above\n\nfloor . stone\n|...\n|\n|...\n\n# Below\n")
+  expect rig.press("c").contains("Score: worst never at 6 places, 6 with a look-alike")
+}
+
 test "a replay pauses where it is, whatever the file's start" {
   run_as_written()
   var rig = Rig.walked()
