@@ -51,6 +51,7 @@ test "a mistake in the map is reported with its line" {
   run_as_written()
   (rows, mistake) = each(("|.x", "line 2: no floor"), ("|..\n#.\n|..", "line 3: expected a row"))
   Fs.files["map.txt"] = copy "floor . stone\n{rows}".bytes
+  Stdin.after(1s, "q")  // If the map were accepted, the program would keep running.
   expect main() == 1
   expect Log.lines.any(line => line.contains("map.txt") and line.contains(mistake))
 }

@@ -88,6 +88,43 @@ test "any other line between two rows is a mistake, and the first is reported" {
     == "line 3: expected a row that begins with |, since the rows have to stand together"
 }
 
+// A row has a width, and the rest are all the other kinds of line.
+type Line = row(Width) | indented_row(Width) | blank | spaces | comment | floor | landmark
+type Width = Int where 0 <= it <= 3
+
+test "each line from the first row to the last is a row of the level, or the map is refused" (
+  lines: List<Line>,
+  is_from_windows: Bool,
+) {
+  var text = "floor . moss\n|.\n", widths: List<Int?> = [1]
+  for number, line in lines.first_items(12) {
+    text.add(match line {
+      :row(width) => "|{".".repeat(width)}\n"
+      :indented_row(width) => " \t|{".".repeat(width)}\n"
+      :blank => "\n"
+      :spaces => " \t\n"
+      :comment => "#..#\n"
+      :floor => "floor {Char(u8('a' + number))} stone\n"
+      :landmark => "landmark 1,1 floor mat\n"
+    })
+
+    widths.push(if line is :row(width) | :indented_row(width) { width } else { none })
+  }
+
+  if is_from_windows { text = text.replace("\n", "\r\n") }
+  while widths.last() is some(none) { _ = widths.pop() }
+  if widths.find_where(width => width is none) is some(at) {
+    expect complaint(text).starts_with("line {at + 2}: ")
+    return
+  }
+
+  level = parse(text)
+  expect level.rows == widths.size
+  for at, width in widths {
+    expect level.tiles.count((cell, _) => cell.row == at + 1) == width
+  }
+}
+
 test "any text is refused, or has a start to stand on" (before: Text, after: Text) {
   level = parse("{before}\n{legend}|.+\n{after}") catch _ { return }
   expect level.can_stand_at(level.start)
