@@ -17,6 +17,7 @@ None.
 11. After a reload, every description, number and piece of advice is that of the file as it was just read, with my unsaved landmarks added.
 12. Reloading never writes to my file, and a reload that fails changes nothing but the notice.
 13. A notice that suggests a key says truly what it would do.
+14. No line between my first row and my last is silently skipped.
 
 ## Other rules
 - The player knows north, so she moves and hears by the compass.

@@ -46,7 +46,7 @@ If the file can't be read, has a mistake, or has nowhere to stand at one of your
 
 ## A map file
 
-    # Lines can come in any order. In a row, # or a space is a wall.
+    # The rows stand together, and other lines come in any order. In a row, # or a space is a wall.
     floor . flagstones
     floor , gravel
     sound F 9 fountain
@@ -60,6 +60,8 @@ If the file can't be read, has a mistake, or has nowhere to stand at one of your
 
     landmark 3,2 floor a rubber mat
     landmark 11,2 sound 5 wind chimes
+
+Any other line between two rows is a mistake, even a comment or a blank one. A `|` alone is a row of wall.
 
 A place is COLUMN,ROW, counted from 1. Without a `start`, you begin at the first place where you can stand. A `sound` is a thing like a fountain or a railing, which blocks your way but not other sounds. Its number is its volume, which drops by 1 with each step of the route, and by a closed door's number on the way through. It's loud from 8, clear from 4 and faint from 1.
 
@@ -92,6 +94,8 @@ The new text has to load as the same level as the file did, with nothing added b
 
 ## Limits
 Nothing is saved unasked. Unsaved landmarks are printed when you quit, but closing the terminal loses them.
+
+A first or last row that has lost its `|` can't be told from a comment if it begins with `#`, and is skipped without a word.
 
 Names go into descriptions as they are, and one that imitates the wording isn't refused. A fixture called "wall north and" can make places sound alike that are blocked in different ways. A bump then tells them apart without ruling one out, and the confusion map and the advice can't be relied on.
 

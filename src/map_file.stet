@@ -24,7 +24,16 @@ type Draft {
 
 pub fn parse(text: Str) -> Level {
   var draft = Draft {}
-  for index, line in text.trim_prefix("\u{feff}").lines() {
+  lines = text.trim_prefix("\u{feff}").lines()
+  gap = first_gap(lines)
+  for index, line in lines {
+    if gap == index {
+      fail MapError {
+        line: index + 1,
+        message: "expected a row that begins with |, since the rows have to stand together",
+      }
+    }
+
     draft.read_line(index + 1, line) catch mistake {
       fail MapError { line: index + 1, message: mistake.message }
     }
@@ -46,6 +55,16 @@ pub fn parse(text: Str) -> Level {
   level
 }
 
+// The first line that's between two rows and isn't one. A row that has lost its | can look like a
+// comment, so not even those may be skipped there.
+fn first_gap(lines: [Str]) -> Size? {
+  first = try lines.find_where(line => row_in(line) is not none)
+  last = try lines.find_last_where(line => row_in(line) is not none)
+  first + try lines[first..last].find_where(line => row_in(line) is none)
+}
+
+fn row_in(line: Str) -> Str? { line.trim().strip_prefix("|") }
+
 pub fn landmark_line(landmark: Landmark) -> Text {
   match landmark.feature {
     :floor(texture) => "landmark {landmark.cell} floor {texture}"
@@ -54,7 +73,7 @@ pub fn landmark_line(landmark: Landmark) -> Text {
 }
 
 fn Draft.read_line(edit self, number: Int, line: Str) {
-  if line.trim().strip_prefix("|") is some(row) { return @rows.push((number, row)) }
+  if row_in(line) is some(row) { return @rows.push((number, row)) }
   if line.is_blank() or line.trim().starts_with("#") { return }
 
   words = line.words().list()

@@ -43,8 +43,11 @@ test "any map, however its file ends, takes landmarks and loads again with just 
   var rng = random.new(seed)
   world = World.drawn(seed)
   ending = ["", "\n", "\n\n", "\r", " ", "\n# A last comment", "\n|", "\nstart 1,1"][rng.below(8)]
+
+  // A last row has to stand with the others, so the landmarks go above them.
+  lines = world.file().lines().sorted_by(line => ending == "\n|" and line.starts_with("|"))
   text = ["", "\u{feff}"][rng.below(2)]
-    + (world.file() + ending).replace("\n", ["\n", "\r\n"][rng.below(2)])
+    + (lines.join("\n") + ending).replace("\n", ["\n", "\r\n"][rng.below(2)])
   level = map_file.parse(text)
 
   places = world.places().filter(place => world.can_stand(place))
@@ -88,7 +91,7 @@ test "other edits that were made meanwhile are kept" {
 
 test "a map that has been redrawn or broken meanwhile is left alone" {
   run_as_written()
-  changed = each("|...\n{original}", "{original}oops")
+  changed = each("{original}|...\n", "|...\n{original}", "{original}oops")
   Fs.files["map.txt"] = copy changed.bytes
   expect save("map.txt", map_file.parse(original), 0, [mat]) fails Refusal.map_changed
   expect on_disk() == changed
