@@ -746,6 +746,46 @@ test "the file's landmarks count as saved, and can be moved or deleted" {
   expect not screen.contains("Was") and not screen.contains("Without")
 }
 
+test "a reload says so if an editor has undone a save" {
+  run_as_written()
+  var rig = Rig.new(cloister)
+  rig.press("{east.repeat(3)}l2s")
+  expect unwrapped(rig.reload(cloister)).contains(
+    "Map reloaded. Score before: worst 5 steps at 8 places, 180 with a look-alike. "
+      + "The file no longer has wind chimes. "
+  )
+  expect not rig.press("f").contains("wind chimes") and rig.app.unsaved_landmarks().is_empty()
+}
+
+test "a landmark whose place, name or volume I've edited is gone" {
+  run_as_written()
+  var rig = Rig.walked()
+  expect not unwrapped(rig.reload("{cloister}{radio}")).contains("no longer")
+  (from, to) = each(("14,6", "10,6"), ("radio", "Radio"), ("16", "15"))
+  screen = unwrapped(rig.reload(cloister + radio.replace(from, to)))
+  expect screen.contains("The file no longer has radio at 14,6. ")
+  expect to != "10,6" or screen.contains("Score: worst 2 steps at 18 places, 173 with")
+}
+
+test "the three newest that are gone are named, and the whole notice fits beside any map" {
+  run_as_written()
+  level = "floor . stone\n" + "|......\n".repeat(30)
+  lines = [1, 2, 3, 4, 5].map(column => "landmark {column},9 floor tactile paving {column}\n")
+  var rig = Rig.new(level + lines.join(""))
+  rig.press(east + each("m", "c"))
+  expect not unwrapped(rig.reload(level + lines.reversed().join(""))).contains("no longer")
+  expect unwrapped(rig.reload(level.replace("|..", "|.#").replace("stone", "moss"))).contains(
+    "Step 1 is blocked now, so your walk ends before it. The file no longer has tactile paving 1 "
+      + "at 1,9; tactile paving 2 at 2,9; tactile paving 3 at 3,9; and 2 more. "
+  )
+}
+
+test "of two landmarks that are just alike, one can go" {
+  run_as_written()
+  var rig = Rig.new("{cloister}{radio}{radio}")
+  expect unwrapped(rig.reload("{cloister}{radio}")).contains("The file no longer has radio. ")
+}
+
 test "my unsaved landmarks come after the file's" {
   run_as_written()
   var rig = Rig.walked()
