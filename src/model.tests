@@ -335,3 +335,13 @@ pub fn advice(as_it_is: Figures, tried: Map<Place, Figures>) -> List<(Place, Fig
   helpful.sort_by((((column, row), figures)) => (figures, row, column))
   helpful.first_items(5)
 }
+
+// Crosses each landmark that's still there off the earlier list. Returns the rest, newest first.
+pub fn gone(earlier: [Text], now: [Text]) -> List<Text> {
+  var rest = copy earlier
+  for landmark in now {
+    if rest.find(landmark) is some(at) { _ = rest.remove(at) }
+  }
+
+  rest.reversed()
+}

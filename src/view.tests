@@ -1105,6 +1105,54 @@ test "after any edits, a reload gives the model's words, counts and scores" (see
   }
 }
 
+// With so few places and kinds, landmarks are often just alike.
+const closet = "floor . stone\n|..\n"
+const closet_keys: List<Text> = [east, west, "l2", "l2", "l4", "l4", "u", "s", "s", "f", "f", "m"]
+
+fn drawn_line(edit rng: random.Rng) -> Text {
+  "landmark {1 + rng.below(2)},1 {["sound 9 wind chimes", "floor a rubber mat"][rng.below(2)]}\n"
+}
+
+fn names(landmarks: [level.Landmark]) -> List<Text> {
+  landmarks.map(landmark => "{landmark.feature.label()} at {landmark.cell}")
+}
+
+test "no landmark leaves my level unless I'm told, whatever I press or edit" (seed: Int) {
+  run_as_written()
+  var rng = random.new(seed), rig = Rig.new(closet)
+  write_map(closet)
+  for key in drawn_keys(edit rng, closet_keys, 30) {
+    var lines = Fs.files["map.txt"].utf8_lossy().lines()[2..].map(line => "{line}\n")
+    match rng.below(8) {
+      0 | 1 => for _ in 0..3 {
+        lines.insert(rng.below(lines.size + 1), drawn_line(edit rng))
+      }
+      2 => lines.truncate(rng.below(lines.size + 1))
+      3 => rng.shuffle(edit lines)
+      else => {}
+    }
+
+    write_map(closet + lines.join(""))
+    earlier = names(rig.app.level.landmarks)
+    unsaved = names(rig.app.unsaved_landmarks())
+    screen = unwrapped(rig.press(key))
+    now = names(rig.app.level.landmarks)
+    if key == "u" and unsaved.last() is some(newest) {
+      expect now + [newest] == earlier and screen.contains("Took away {newest.cut_text(" at ").0}.")
+      continue
+    }
+
+    expect now.ends_with(unsaved) or key.starts_with("l")
+    kept = if key == "f" { unsaved.size } else { 0 }
+    gone = model.gone(earlier[..earlier.size - kept], now[..now.size - kept])
+    expect screen.contains("no longer has") == not gone.is_empty()
+    var told = gone.first_items(3)
+      .map(name => if rig.app.map_mode == :hidden { Text(name.cut_text(" at ").0) } else { name })
+    if gone.size > 3 { told.push("and {gone.size - 3} more") }
+    expect gone.is_empty() or screen.contains("The file no longer has {told.join("; ")}. ")
+  }
+}
+
 test "a map that's larger than the screen scrolls to the walker" {
   (column, row) = (each(1, 50, 100), each(1, 30, 60))
   var rig = Rig.new("floor . moss\nstart {column},{row}" + "\n|{".".repeat(100)}".repeat(60))
