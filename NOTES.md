@@ -16,7 +16,7 @@ None.
 10. Asking for advice changes neither my level, my walk nor my file until I press Enter.
 11. After a reload, every description, number and piece of advice is that of the file as it was just read, with my unsaved landmarks added.
 12. Reloading never writes to my file, and a reload that fails changes nothing but the notice.
-13. A notice that suggests a key says truly what it would do.
+13. No landmark leaves my level unless I'm told, and a notice that suggests a key says truly what it would do.
 14. No line between my first row and my last is silently skipped.
 
 ## Other rules
@@ -44,7 +44,8 @@ None.
 - A reload keeps the walk and the unsaved landmarks by column and row, so they don't move with a room if I insert a row above it.
 - A reload pauses a replay at the step that's shown, or ends it if the walk no longer goes beyond that step. `w` then begins again at the worst place.
 - After a reload, a saved landmark still counts as put down on this walk only if its line is as it was, and no landmark that I typed comes after it.
-- The notice of a reload gives the earlier score even while the map is hidden, since that's a fact about the level. It gives an unsaved landmark's place only while a map is showing.
+- The notice of a reload gives the earlier score even while the map is hidden, since that's a fact about the level. It gives a landmark's place only while a map is showing.
+- Landmarks that are gone are named newest first. The newest saved one is the one that was saved last, or that came last in the file when it was loaded. If one of two just alike goes, it's the newer.
 - A notice that's too long for one line takes more.
 - A level with no look-alikes scores better than any other. While the map previews advice, the scores above it are still those of the level as it is.
 - Advice tries the landmark at every place where I can stand, the worst first, including doorways and places that have a landmark. Unsaved landmarks count, and the walk doesn't.

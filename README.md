@@ -40,7 +40,7 @@ Keep the map open in an editor, and press `f` when you've saved a change. In the
 
 Your walk begins where it began and makes the same moves, and all that's shown is worked out afresh. If a move is blocked now, the walk ends before it, and if there's nowhere to stand where it began, a new one begins at the file's start. The notice says so.
 
-The file's landmarks count as saved. Your unsaved ones come after them, and `s` saves those as usual.
+The file's landmarks count as saved. Your unsaved ones come after them, and `s` saves those as usual. If the file no longer has some saved ones, as when an editor has written older text over them, the notice names the three newest and says how many more there are. One whose place, name or volume you've edited counts as gone, but reordering lines loses none. Quitting doesn't print them.
 
 If the file can't be read, has a mistake, or has nowhere to stand at one of your unsaved landmarks, the notice says why and nothing else changes. Of several such landmarks it names the oldest. Since `u` takes the newest, the notice says how many newer ones it would take away first. Quitting prints them all.
 

@@ -3,7 +3,7 @@ import parallel
 import ./advice { Search, Suggestion }
 import ./describe
 import ./grid { Cell, Direction }
-import ./level { Feature, Landmark, Level }
+import ./level { Feature, Landmark, Level, copies, without }
 import ./saving
 import ./score { Score }
 import ./survey { Survey }
@@ -293,7 +293,8 @@ pub fn App.undo_landmark(edit self) {
 pub data Stranded { landmark: Landmark, newer_count: Size }
 
 // Goes on in the level that the map file has now, with the same walk and unsaved landmarks.
-pub fn App.reload(edit self, take in_file: Level) {
+// Returns the saved landmarks that the file no longer has, the newest last.
+pub fn App.reload(edit self, take in_file: Level) -> List<Landmark> {
   // It fails only if an unsaved landmark can't be kept, and then it changes nothing.
   claim fails
     == any landmark in old @unsaved_landmarks() { not in_file.can_stand_at(landmark.cell) }
@@ -301,6 +302,14 @@ pub fn App.reload(edit self, take in_file: Level) {
 
   // No unsaved landmark is lost, moved or counted as saved.
   claim @unsaved_landmarks() == old @unsaved_landmarks()
+
+  // What's returned is all that has left the level, and nothing else.
+  claim if succeeds {
+    every landmark: Landmark {
+      copies(result, landmark)
+        == max(copies(old @level.landmarks, landmark) - copies(@level.landmarks, landmark), 0)
+    }
+  }
 
   // The level is the file's, and then the unsaved landmarks. The only ones that aren't repeated are
   // those that a failed save left at the file's end.
@@ -332,6 +341,7 @@ pub fn App.reload(edit self, take in_file: Level) {
   saved_count = in_file.landmarks.size - @left_by_failed_save(in_file.landmarks)
   var level = in_file
   level.landmarks.truncate(saved_count)
+  gone = without(@level.landmarks[..@saved_count], level.landmarks)
   level.landmarks.extend(unsaved)
 
   descriptions = described(level)
@@ -362,6 +372,8 @@ pub fn App.reload(edit self, take in_file: Level) {
     map_mode: @map_mode,
     notice,
   }
+
+  gone
 }
 
 // How many of the file's last landmarks are really the unsaved ones. They stay unsaved, since they

@@ -28,6 +28,29 @@ pub fn Feature.label(self) -> Text {
   }
 }
 
+pub spec fn copies(landmarks: [Landmark], landmark: Landmark) -> Int {
+  landmarks.count(other => other == landmark)
+}
+
+// Each of `others` cancels one landmark that's just like it, the earliest. The rest stay in order.
+pub fn without(landmarks: [Landmark], others: [Landmark]) -> List<Landmark> {
+  claim every landmark: Landmark {
+    copies(result, landmark) == max(copies(landmarks, landmark) - copies(others, landmark), 0)
+  }
+
+  var to_cancel = Map<Landmark, Int>(), rest = List<Landmark>()
+  for other in others { to_cancel.increment(other) }
+  for landmark in landmarks {
+    if edit to_cancel.get(landmark) is some(count) and count > 0 {
+      count -= 1
+    } else {
+      rest.push(landmark)
+    }
+  }
+
+  rest
+}
+
 // Any place that has no tile counts as a wall.
 pub data Level {
   tiles: Map<Cell, Tile>,

@@ -5,7 +5,7 @@ import extra/tui { Key, Run, Style }
 import ./advice_view
 import ./app { App, MapMode, Purpose, Stranded }
 import ./grid { Direction }
-import ./level { Feature, Sound }
+import ./level { Feature, Landmark, Sound }
 import ./map_file
 import ./map_view
 import ./saving
@@ -14,6 +14,7 @@ import ./walk { Step, Walk }
 // The map leaves room for its own border and for the last step or two of the log.
 const rows_beside_map = 8
 const replay_pace = 700ms
+const max_gone_named = 3
 
 const help: List<List<(Text, Text)>> = [
   [
@@ -142,7 +143,7 @@ fn reload_map(edit app: App, map_path: Path) {
   claim after map_file.parse returned _ { App.reload called }
   claim (App.reload returned _) or app.is_only_notified(old app)
 
-  app.reload(map_file.parse(read_again(map_path))) catch e {
+  gone = app.reload(map_file.parse(read_again(map_path))) catch e {
     reason = match e {
       io.Error(problem) => "the map can't be read: {problem}"
       map_file.MapError(mistake) => "{mistake}"
@@ -150,7 +151,24 @@ fn reload_map(edit app: App, map_path: Path) {
     }
 
     app.notice = "Not reloaded: {reason}"
+    return
   }
+
+  if not gone.is_empty() {
+    app.notice.add(" The file no longer has {gone_names(gone, app.map_mode)}.")
+  }
+}
+
+fn gone_names(gone: [Landmark], map_mode: MapMode) -> Text {
+  var names = gone.last_items(max_gone_named).reversed().map(landmark => {
+    "{landmark.feature.label()}{if map_mode == :hidden { "" } else { " at {landmark.cell}" }}"
+  })
+
+  if gone.size > names.size {
+    names.push("and {(gone.size - names.size).with_commas()} more")
+  }
+
+  names.join("; ")
 }
 
 fn stranded_reason(stranded: Stranded, map_mode: MapMode) -> Text {
