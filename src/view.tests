@@ -667,6 +667,7 @@ test "the list and the selected place are in view, however far that is from me" 
 
 const open_doors: Text = cloister.replace("door + closed 4", "door + open")
 const radio = "landmark 14,6 sound 16 radio\n"
+const chimes = "landmark 8,6 sound 9 wind chimes\n"
 
 fn write_map(file: Str) { Fs.files["map.txt"] = copy file.bytes }
 
@@ -819,6 +820,18 @@ test "but an unsaved landmark isn't mistaken for one just like it that I saved o
   rig.press(each("l4sl4", "l4"))
   rig.reload("{cloister}landmark 5,6 floor a rubber mat\n")
   expect rig.app.level.landmarks.size == 2 and rig.app.unsaved_landmarks().size == 1
+}
+
+test "s adds a line of its own after one just like it that I typed" {
+  run_as_written()
+  var rig = Rig.walked()
+  rig.press("l2")
+  write_map("{cloister}{chimes}")
+  expect rig.press("s").contains("Saved 1 landmark")
+  expect Fs.files["map.txt"].utf8_lossy() == "{cloister}{chimes}{chimes}"
+  screen = unwrapped(rig.reload("{cloister}{chimes.replace("8,6", "16,6")}{chimes}"))
+  expect screen.contains("Score: worst 7 steps at 8 places, 185 with")
+  expect not screen.contains("no longer")
 }
 
 test "a file that can't be used changes nothing but the notice" {
