@@ -345,3 +345,18 @@ pub fn gone(earlier: [Text], now: [Text]) -> List<Text> {
 
   rest.reversed()
 }
+
+// Each landmark that's put down or typed has a number, so two that are just alike are still two.
+pub data Line { text: Text, number: Int }
+
+// The landmarks in the file, and those in the level.
+pub data Desk { in_file: List<Line> = [], saved: List<Line> = [], unsaved: List<Line> = [] }
+
+pub fn Desk.save(edit self) {
+  @in_file.extend(@unsaved)
+  @saved.append(replace(edit @unsaved, []))
+}
+
+pub fn Desk.reload(edit self) { @saved = @in_file }
+
+pub fn texts(lines: [Line]) -> List<Text> { lines.map(line => line.text) }

@@ -1166,6 +1166,47 @@ test "no landmark leaves my level unless I'm told, whatever I press or edit" (se
   }
 }
 
+fn lines_of(landmarks: [level.Landmark]) -> List<Text> {
+  landmarks.map(landmark => "{map_file.landmark_line(landmark)}\n")
+}
+
+test "each landmark that I put down or type is one of its own, in the file and in the level" (
+  seed: Int,
+) {
+  run_as_written()
+  var rng = random.new(seed), rig = Rig.new(closet), desk = model.Desk {}
+  for turn, key in drawn_keys(edit rng, closet_keys, 30) {
+    match rng.below(6) {
+      0 | 1 => {
+        at = if rng.below(2) == 0 { desk.in_file.size } else { rng.below(desk.in_file.size + 1) }
+        desk.in_file.insert(at, model.Line { text: drawn_line(edit rng), number: -1 - turn })
+      }
+      2 if not desk.in_file.is_empty() => _ = desk.in_file.remove(rng.below(desk.in_file.size))
+      else => {}
+    }
+
+    write_map(closet + model.texts(desk.in_file).join(""))
+    rig.press(key)
+    match key {
+      "l2" | "l4" => {
+        feature = if key == "l2" { "sound 9 wind chimes" } else { "floor a rubber mat" }
+        desk.unsaved.push(model.Line {
+          text: "landmark {rig.app.here()} {feature}\n",
+          number: turn,
+        })
+      }
+      "u" => _ = desk.unsaved.pop()
+      "s" => desk.save()
+      "f" => desk.reload()
+      else => {}
+    }
+
+    expect Fs.files["map.txt"].utf8_lossy() == closet + model.texts(desk.in_file).join("")
+    expect lines_of(rig.app.unsaved_landmarks()) == model.texts(desk.unsaved)
+    expect lines_of(rig.app.level.landmarks) == model.texts(desk.saved + desk.unsaved)
+  }
+}
+
 test "a map that's larger than the screen scrolls to the walker" {
   (column, row) = (each(1, 50, 100), each(1, 30, 60))
   var rig = Rig.new("floor . moss\nstart {column},{row}" + "\n|{".".repeat(100)}".repeat(60))
