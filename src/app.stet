@@ -4,7 +4,7 @@ import ./advice { Search, Suggestion }
 import ./describe
 import ./grid { Cell, Direction }
 import ./level { Feature, Landmark, Level, copies, without }
-import ./saving
+import ./saving { FailedSave }
 import ./score { Score }
 import ./survey { Survey }
 import ./walk { Descriptions, Step, Walk }
@@ -220,6 +220,11 @@ pub fn App.visit_worst(edit self) {
 
 pub fn App.unsaved_landmarks(self) -> [Landmark] { @level.landmarks[@saved_count..] }
 
+pub fn App.failed_save(self) -> FailedSave {
+  if not @has_failed_save { return FailedSave {} }
+  FailedSave { saved_count: @saved_count, landmarks: @unsaved_landmarks() }
+}
+
 pub fn App.mark_saved(edit self) {
   @notice = "Saved {@unsaved_landmarks().size.with_noun("landmark", "landmarks")} in the map file."
   @saved_count = @level.landmarks.size
@@ -338,7 +343,8 @@ pub fn App.reload(edit self, take in_file: Level) -> List<Landmark> {
     fail Stranded { landmark: unsaved[at], newer_count: unsaved.size - 1 - at }
   }
 
-  saved_count = in_file.landmarks.size - @left_by_failed_save(in_file.landmarks)
+  // What a failed save has left in the file stays unsaved, since it may not have reached the disk.
+  saved_count = in_file.landmarks.size - @failed_save().already_written(in_file.landmarks)
   var level = in_file
   level.landmarks.truncate(saved_count)
   gone = without(@level.landmarks[..@saved_count], level.landmarks)
@@ -374,16 +380,6 @@ pub fn App.reload(edit self, take in_file: Level) -> List<Landmark> {
   }
 
   gone
-}
-
-// How many of the file's last landmarks are really the unsaved ones. They stay unsaved, since they
-// may not have reached the disk.
-fn App.left_by_failed_save(self, in_file: [Landmark]) -> Size {
-  if @has_failed_save {
-    saving.already_written(in_file, @saved_count, @unsaved_landmarks())
-  } else {
-    0
-  }
 }
 
 // How many of the last of these landmarks are the ones that were put down on this walk.

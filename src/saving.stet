@@ -9,23 +9,26 @@ pub table Refusal | reason: Str {
   would_not_load  | "the landmarks wouldn't load again as they are"
 }
 
-// The file is read again, since its author may have it open in an editor too. `saved_count` is how
-// many landmarks are known to be in it already.
-pub fn save(path: Path, level: Level, saved_count: Size, landmarks: [Landmark]) {
+// A save that failed at its very end has written its `landmarks` all the same, after the
+// `saved_count` that were known to be in the file. There are none if no save has failed.
+pub data FailedSave { saved_count: Size = 0, landmarks: List<Landmark> = [] }
+
+// The file is read again, since its author may have it open in an editor too.
+pub fn save(path: Path, level: Level, failed: FailedSave, landmarks: [Landmark]) {
   io.update(path, found => {
     claim if succeeds {
-      found is some(contents) and only_adds(contents, result, saved_count, landmarks)
+      found is some(contents) and only_adds(contents, result, failed, landmarks)
     }
 
     contents = found else fail io.error(path, :missing)
-    extended(contents, level, saved_count, landmarks)
+    extended(contents, level, failed, landmarks)
   })
 }
 
 // Whether the longer file keeps every byte of the other, and loads as the same level with just
-// these landmarks added. Some may have been there already, but none of the saved ones can stand in
-// for them.
-spec fn only_adds(contents: [u8], longer: [u8], saved_count: Size, landmarks: [Landmark]) -> Bool {
+// these landmarks added. Only those of a failed save may have been there already, and none of the
+// saved ones can stand in for them.
+spec fn only_adds(contents: [u8], longer: [u8], failed: FailedSave, landmarks: [Landmark]) -> Bool {
   contents.is_prefix_of(longer)
     and loaded(contents) is some(was)
     and loaded(longer) is some(now)
@@ -33,19 +36,20 @@ spec fn only_adds(contents: [u8], longer: [u8], saved_count: Size, landmarks: [L
     and (now.columns, now.rows, now.start) == (was.columns, was.rows, was.start)
     and now.landmarks.starts_with(was.landmarks)
     and now.landmarks.ends_with(landmarks)
-    and min(saved_count, was.landmarks.size)
+    and max(min(failed.saved_count, was.landmarks.size), was.landmarks.size - failed.landmarks.size)
       <= now.landmarks.size - landmarks.size
       <= was.landmarks.size
 }
 
-fn extended(contents: [u8], level: Level, saved_count: Size, landmarks: [Landmark]) -> List<u8> {
-  claim if succeeds { only_adds(contents, result, saved_count, landmarks) }
+fn extended(contents: [u8], level: Level, failed: FailedSave, landmarks: [Landmark]) -> List<u8> {
+  require landmarks.starts_with(failed.landmarks)
+  claim if succeeds { only_adds(contents, result, failed, landmarks) }
   claim if succeeds { loaded(contents) is some(was) and was.tiles == level.tiles }
 
   current = loaded(contents) else fail Refusal.map_changed
   if current.tiles != level.tiles { fail Refusal.map_changed }
 
-  missing = landmarks[already_written(current.landmarks, saved_count, landmarks)..]
+  missing = landmarks[failed.already_written(current.landmarks)..]
   line_end = if contents.contains("\r\n") { "\r\n" } else { "\n" }
   var added = ""
   if not contents.ends_with("\n") { added.add(line_end) }
@@ -60,14 +64,13 @@ fn extended(contents: [u8], level: Level, saved_count: Size, landmarks: [Landmar
   longer
 }
 
-// A save that failed at its very end has written its lines all the same. Returns how many of the
-// first `landmarks` the file ends with, beyond the saved ones.
-pub fn already_written(in_file: [Landmark], saved_count: Size, landmarks: [Landmark]) -> Size {
-  claim result <= landmarks.size and in_file.ends_with(landmarks[..result])
-  claim result == 0 or saved_count + result <= in_file.size
+// How many of its first landmarks the file ends with, beyond the saved ones.
+pub fn FailedSave.already_written(self, in_file: [Landmark]) -> Size {
+  claim result <= @landmarks.size and in_file.ends_with(@landmarks[..result])
+  claim result == 0 or @saved_count + result <= in_file.size
 
-  for count in reverse 1..=min(landmarks.size, in_file.size - saved_count) {
-    if in_file.ends_with(landmarks[..count]) { return count }
+  for count in reverse 1..=min(@landmarks.size, in_file.size - @saved_count) {
+    if in_file.ends_with(@landmarks[..count]) { return count }
   }
 
   0

@@ -26,14 +26,14 @@ fn on_disk() -> Text { Fs.files["map.txt"].utf8_lossy() }
 
 test "landmarks are added as lines that read back the same" {
   run_as_written()
-  save("map.txt", map_file.parse(original), 0, [mat, bell])
+  save("map.txt", map_file.parse(original), FailedSave {}, [mat, bell])
   expect on_disk() == "{original}landmark 1,1 floor a rubber mat\nlandmark 3,1 sound 7 old bell\n"
   expect map_file.parse(on_disk()).landmarks == [mat, bell]
 }
 
 test "the file's line endings are kept, even if its last line has none" {
   text = "floor . moss\r\n|..."
-  expect extended(text, map_file.parse(text), 0, [mat])
+  expect extended(text, map_file.parse(text), FailedSave {}, [mat])
     == copy "{text}\r\nlandmark 1,1 floor a rubber mat\r\n".bytes
 }
 
@@ -64,7 +64,7 @@ test "any map, however its file ends, takes landmarks and loads again with just 
     Landmark { cell: Cell { column, row }, feature }
   })
 
-  saved = extended(text, level, level.landmarks.size, landmarks).utf8_lossy()
+  saved = extended(text, level, FailedSave {}, landmarks).utf8_lossy()
   expect saved.starts_with(text)
   expect map_file.parse(saved) == Level { ..level, landmarks: level.landmarks + landmarks }
 }
@@ -77,7 +77,10 @@ test "a landmark that wouldn't load again as it is never reaches the file" {
     Landmark { ..mat, feature: :floor("two  spaces") },
     Landmark { ..mat, feature: :floor("a mat\n|...") },
   )
-  expect save("map.txt", map_file.parse(original), 0, [bell, odd]) fails Refusal.would_not_load
+  expect save("map.txt", map_file.parse(original), FailedSave {}, [
+    bell,
+    odd,
+  ]) fails Refusal.would_not_load
   expect on_disk() == original
 }
 
@@ -85,7 +88,7 @@ test "other edits that were made meanwhile are kept" {
   run_as_written()
   edited = "{original}start 2,1\nlandmark 2,1 floor a rug\n"
   Fs.files["map.txt"] = copy edited.bytes
-  save("map.txt", map_file.parse(original), 0, [mat])
+  save("map.txt", map_file.parse(original), FailedSave {}, [mat])
   expect on_disk() == "{edited}landmark 1,1 floor a rubber mat\n"
 }
 
@@ -93,7 +96,7 @@ test "a map that has been redrawn or broken meanwhile is left alone" {
   run_as_written()
   changed = each("{original}|...\n", "|...\n{original}", "{original}oops")
   Fs.files["map.txt"] = copy changed.bytes
-  expect save("map.txt", map_file.parse(original), 0, [mat]) fails Refusal.map_changed
+  expect save("map.txt", map_file.parse(original), FailedSave {}, [mat]) fails Refusal.map_changed
   expect on_disk() == changed
 }
 
@@ -101,7 +104,7 @@ test "two designers who save at once both keep their landmarks" {
   level = map_file.parse(original)
   simulate(() => {
     saved = tasks.map([mat, bell], landmark => {
-      save("map.txt", level, 0, [landmark]) catch _ { return none }
+      save("map.txt", level, FailedSave {}, [landmark]) catch _ { return none }
       landmark
     })
 
@@ -114,7 +117,7 @@ test "two designers who save at once both keep their landmarks" {
 test "a crash or a failing disk leaves the old map, with whole landmarks or none" {
   level = map_file.parse(original)
   simulate(() => sim.with_crashes(() => {
-    save("map.txt", level, 0, [mat]) catch _ {}
+    save("map.txt", level, FailedSave {}, [mat]) catch _ {}
   }))
 
   Disk.restart(Sim.below(9))

@@ -193,8 +193,8 @@ fn read_again(map_path: Path) -> Text {
 fn save_landmarks(edit app: App, map_path: Path) {
   // Landmarks count as saved only once a save of all of them has succeeded.
   claim before App.mark_saved(current) {
-    last saving.save(_, _, count, written) returned _
-      and count == current.saved_count
+    last saving.save(_, _, failed, written) returned _
+      and failed == current.failed_save()
       and written == current.unsaved_landmarks()
   }
 
@@ -202,7 +202,7 @@ fn save_landmarks(edit app: App, map_path: Path) {
     return app.notice.add("There's no new landmark to save.")
   }
 
-  saving.save(map_path, app.level.value, app.saved_count, app.unsaved_landmarks()) catch e {
+  saving.save(map_path, app.level.value, app.failed_save(), app.unsaved_landmarks()) catch e {
     if e is io.Error(_) { app.has_failed_save = true }
     app.notice = match e {
       saving.Refusal(refusal) => "Not saved: {refusal.reason}."
