@@ -834,6 +834,58 @@ test "s adds a line of its own after one just like it that I typed" {
   expect not screen.contains("no longer")
 }
 
+// The ways that a save can fail or be refused before it has touched the file.
+type Mishap = missing | redrawn | denied | disk_full | first_sync_fails
+
+// Presses s during the mishap, and then puts everything right again.
+fn Rig.save_in_vain(edit self, mishap: Mishap) {
+  (file, free_bytes) = (Fs.files["map.txt"].utf8_lossy(), Fs.free_bytes)
+  match mishap {
+    :missing => _ = Fs.files.swap_remove("map.txt")
+    :redrawn => write_map("floor . moss\n|.")
+    :denied => Fs.denied = ["map.txt"]
+    :disk_full => Fs.free_bytes = 0
+    :first_sync_fails => Fs.syncs_before_failure = 0
+  }
+
+  expect @press("s").contains("Not saved")
+  Fs.denied = []
+  Fs.free_bytes = free_bytes
+  Fs.syncs_before_failure = none
+  if mishap is :missing | :redrawn { write_map(file) }
+  expect Fs.files["map.txt"] == file
+}
+
+test "after a save that wrote nothing, a line that I type is still a landmark of its own" {
+  run_as_written()
+  var rig = Rig.walked()
+  rig.press("l2")
+  rig.save_in_vain(each(Mishap.all))
+  screen = rig.reload("{cloister}{chimes}")
+  expect screen.contains("Score: worst 5 steps at 8 places, 180 with")
+  expect screen.contains("newest landmark: worst 5 steps at 8 places, 180 with")
+  expect rig.press("u").contains("Score: worst 5 steps at 8 places, 180 with")
+  expect rig.press("c").contains("wind chimes loud here")
+}
+
+// The new file is in place when its folder's sync fails.
+fn Rig.save_but_fail(edit self) {
+  Fs.syncs_before_failure = 1
+  expect @press("s").contains("Not saved")
+  Fs.syncs_before_failure = none
+}
+
+test "and no line is taken for a landmark that wasn't in the save that failed" {
+  run_as_written()
+  var rig = Rig.walked()
+  rig.press("l2")
+  if each(false, true) { rig.save_but_fail() } else { rig.save_in_vain(:missing) }
+  write_map(cloister)
+  rig.press("ful4f")
+  rig.reload("{cloister}landmark 8,6 floor a rubber mat\n")
+  expect rig.press("u").contains("Score: worst 7 steps at 8 places, 193 with")
+}
+
 test "a file that can't be used changes nothing but the notice" {
   run_as_written()
   var rig = Rig.walked()
