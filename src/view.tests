@@ -886,6 +886,19 @@ test "and no line is taken for a landmark that wasn't in the save that failed" {
   expect rig.press("u").contains("Score: worst 7 steps at 8 places, 193 with")
 }
 
+test "whichever call to the disk fails, a save that leaves the file alone changes only the notice" {
+  run_as_written()
+  var rig = Rig.new(closet)
+  write_map(closet)
+  rig.press("l2")
+  if each(false, true) { rig.save_but_fail() }
+  rig.press("l4")
+  (earlier, file) = (copy rig.app, Fs.files["map.txt"].utf8_lossy())
+  Fs.failing_calls = [each(0..40)]
+  rig.press("s")
+  expect is_only_notified(rig.app, earlier) == (Fs.files["map.txt"] == file)
+}
+
 test "a file that can't be used changes nothing but the notice" {
   run_as_written()
   var rig = Rig.walked()
@@ -1238,6 +1251,11 @@ test "each landmark that I put down or type is one of its own, in the file and i
     }
 
     write_map(closet + model.texts(desk.in_file).join(""))
+    if not desk.unsaved.is_empty() and rng.below(4) == 0 {
+      // The model isn't told, since this must make no difference.
+      rig.save_in_vain(Mishap.all[rng.below(Mishap.all.size)])
+    }
+
     rig.press(key)
     match key {
       "l2" | "l4" => {
