@@ -18,6 +18,8 @@ None.
 12. Reloading never writes to my file, and a reload that fails changes nothing but the notice.
 13. No landmark leaves my level unless I'm told, and a notice that suggests a key says truly what it would do.
 14. No line between my first row and my last is silently skipped.
+15. A line that I typed is a landmark of its own, except within README.md's limit on a save that may have reached the file, and saving again after a failure repeats no landmark.
+16. A save that's refused, or fails before it has touched the file, makes no difference to any later `f`, `u` or `s`.
 
 ## Other rules
 - The player knows north, so she moves and hears by the compass.
@@ -38,7 +40,7 @@ None.
 - In a replay, an arrow only skips to the end. Choosing a landmark pauses the replay.
 - Of several floor landmarks at one place, the last is the one that's felt.
 - A save is refused if the file's tiles have changed since it was last loaded, or it's no longer a valid map, or the landmarks wouldn't load again as they are.
-- If the disk fails just as a save ends, the landmarks may be in the file and still count as unsaved. Saving again then adds only those that the file doesn't end with. Taking one away leaves its line there, and quitting prints it. A reload takes those lines for the unsaved landmarks, so they still count once, and as unsaved. But a line that I typed is a landmark of its own, even if an unsaved one is just like it.
+- A failed save may have reached the file if it had begun to write, and the file then can't be read or isn't as it was. Its landmarks still count as unsaved, so quitting prints them. Taking one away leaves its line there, for the next reload to find.
 - A save replaces the file. It follows a symbolic link, but another hard link keeps the old text. While another copy of the program is saving the same file, the screen waits for it.
 - Walks aren't saved.
 - A reload keeps the walk and the unsaved landmarks by column and row, so they don't move with a room if I insert a row above it.

@@ -95,6 +95,8 @@ The new text has to load as the same level as the file did, with nothing added b
 ## Limits
 Nothing is saved unasked. Unsaved landmarks are printed when you quit, but closing the terminal loses them.
 
+If the disk fails just as a save ends, the save may have reached the file, though its landmarks stay unsaved. Only then can a line there be taken for an unsaved landmark, even if you typed it, and only for one that was in that save. `s` then doesn't add it again, and `f` counts it once, as unsaved. That lasts until a save works or you take the landmark away.
+
 A first or last row that has lost its `|` can't be told from a comment if it begins with `#`, and is skipped without a word.
 
 Names go into descriptions as they are, and one that imitates the wording isn't refused. A fixture called "wall north and" can make places sound alike that are blocked in different ways. A bump then tells them apart without ruling one out, and the confusion map and the advice can't be relied on.

@@ -41,8 +41,8 @@ pub type App {
   pub readonly replay: Replay? = none,
   // The level's first landmarks are in its file, and this is how many.
   pub readonly saved_count: Size,
-  // Whether a save has failed since the last that worked, so that it may have left lines behind.
-  pub has_failed_save: Bool = false,
+  // The unsaved landmarks that a failed save may have left in the file.
+  pub readonly failed_save: FailedSave = FailedSave {},
   // This many of the level's landmarks weren't put down on this walk, and the rest were.
   inherited_count: Size,
   pub choosing_for: Purpose? = none,
@@ -80,6 +80,7 @@ pub type App {
   claim if @replay is some(replay) { 1 <= replay.count < @walk.steps.size }
   // An unsaved landmark stays that way until it's saved or taken away.
   claim @saved_count <= @level.landmarks.size
+  claim @level.landmarks[@saved_count..].starts_with(@failed_save.landmarks)
   claim every method except [mark_saved, undo_landmark, reload] {
     @saved_count == old @saved_count and (old @level.landmarks).is_prefix_of(@level.landmarks)
   }
@@ -220,15 +221,14 @@ pub fn App.visit_worst(edit self) {
 
 pub fn App.unsaved_landmarks(self) -> [Landmark] { @level.landmarks[@saved_count..] }
 
-pub fn App.failed_save(self) -> FailedSave {
-  if not @has_failed_save { return FailedSave {} }
-  FailedSave { saved_count: @saved_count, landmarks: @unsaved_landmarks() }
+pub fn App.mark_unconfirmed(edit self) {
+  @failed_save = FailedSave { saved_count: @saved_count, landmarks: @unsaved_landmarks() }
 }
 
 pub fn App.mark_saved(edit self) {
   @notice = "Saved {@unsaved_landmarks().size.with_noun("landmark", "landmarks")} in the map file."
   @saved_count = @level.landmarks.size
-  @has_failed_save = false
+  @failed_save = FailedSave {}
 }
 
 pub fn App.choose_landmark(edit self) {
@@ -278,6 +278,7 @@ pub fn App.undo_landmark(edit self) {
     @unsaved_landmarks().last() else return @notice.add("There's no unsaved landmark to take away.")
   @notice = "Took away {newest.feature.label()}."
   _ = @level.edit_value(level => level.landmarks.pop())
+  @failed_save.landmarks.truncate(@level.landmarks.size - @saved_count)
   _ = @earlier_scores.swap_remove(@level.landmarks.size)
   @inherited_count = min(@inherited_count, @level.landmarks.size)
   @walk = @before else panic("a level with a landmark has a walk without it")
@@ -321,8 +322,7 @@ pub fn App.reload(edit self, take in_file: Level) -> List<Landmark> {
   claim if succeeds {
     identical(@level.value, Level { ..in_file, landmarks: @level.landmarks })
       and in_file.landmarks.is_prefix_of(@level.landmarks)
-      and @saved_count <= in_file.landmarks.size
-      and (@saved_count == in_file.landmarks.size or old @has_failed_save)
+      and 0 <= in_file.landmarks.size - @saved_count <= old @failed_save.landmarks.size
   }
 
   // The walk keeps its steps up to the first that's blocked, and pauses at the one that was shown.
@@ -344,7 +344,7 @@ pub fn App.reload(edit self, take in_file: Level) -> List<Landmark> {
   }
 
   // What a failed save has left in the file stays unsaved, since it may not have reached the disk.
-  saved_count = in_file.landmarks.size - @failed_save().already_written(in_file.landmarks)
+  saved_count = in_file.landmarks.size - @failed_save.already_written(in_file.landmarks)
   var level = in_file
   level.landmarks.truncate(saved_count)
   gone = without(@level.landmarks[..@saved_count], level.landmarks)
@@ -373,7 +373,7 @@ pub fn App.reload(edit self, take in_file: Level) -> List<Landmark> {
     ..App.with_walk(level, walk),
     replay,
     saved_count,
-    has_failed_save: @has_failed_save,
+    failed_save: FailedSave { ..@failed_save, saved_count },
     inherited_count,
     map_mode: @map_mode,
     notice,

@@ -10,19 +10,36 @@ pub table Refusal | reason: Str {
 }
 
 // A save that failed at its very end has written its `landmarks` all the same, after the
-// `saved_count` that were known to be in the file. There are none if no save has failed.
+// `saved_count` that were known to be in the file. There are none if no such save is in doubt.
 pub data FailedSave { saved_count: Size = 0, landmarks: List<Landmark> = [] }
+
+// A save has failed, but it may have reached the file. After any other failure, it hasn't.
+pub data Unconfirmed { problem: io.Error }
 
 // The file is read again, since its author may have it open in an editor too.
 pub fn save(path: Path, level: Level, failed: FailedSave, landmarks: [Landmark]) {
+  var replaced: List<u8>? = none
   io.update(path, found => {
     claim if succeeds {
       found is some(contents) and only_adds(contents, result, failed, landmarks)
     }
 
+    replaced = none
     contents = found else fail io.error(path, :missing)
-    extended(contents, level, failed, landmarks)
-  })
+    longer = extended(contents, level, failed, landmarks)
+    replaced = contents
+    longer
+  }) catch io.Error(problem) {
+    // The error doesn't say whether it came before the new file took the old one's place.
+    contents = replaced else fail problem
+    if surely_holds(path, contents) { fail problem }
+    fail Unconfirmed { problem }
+  }
+}
+
+fn surely_holds(path: Path, contents: [u8]) -> Bool {
+  // Reading a pipe could wait for good.
+  (io.stat(path)?.kind == :file and io.read(path) == contents) catch _ { false }
 }
 
 // Whether the longer file keeps every byte of the other, and loads as the same level with just

@@ -194,7 +194,7 @@ fn save_landmarks(edit app: App, map_path: Path) {
   // Landmarks count as saved only once a save of all of them has succeeded.
   claim before App.mark_saved(current) {
     last saving.save(_, _, failed, written) returned _
-      and failed == current.failed_save()
+      and failed == current.failed_save
       and written == current.unsaved_landmarks()
   }
 
@@ -202,11 +202,11 @@ fn save_landmarks(edit app: App, map_path: Path) {
     return app.notice.add("There's no new landmark to save.")
   }
 
-  saving.save(map_path, app.level.value, app.failed_save(), app.unsaved_landmarks()) catch e {
-    if e is io.Error(_) { app.has_failed_save = true }
+  saving.save(map_path, app.level.value, app.failed_save, app.unsaved_landmarks()) catch e {
+    if e is saving.Unconfirmed(_) { app.mark_unconfirmed() }
     app.notice = match e {
       saving.Refusal(refusal) => "Not saved: {refusal.reason}."
-      io.Error(problem) => "Not saved: {problem}"
+      io.Error(problem) | saving.Unconfirmed { problem } => "Not saved: {problem}"
     }
 
     return
