@@ -886,6 +886,37 @@ test "and no line is taken for a landmark that wasn't in the save that failed" {
   expect rig.press("u").contains("Score: worst 7 steps at 8 places, 193 with")
 }
 
+test "a failed save's line isn't repeated, wherever in the file it has ended up" {
+  run_as_written()
+  clock = "landmark 8,6 sound 4 ticking clock\n"
+  (at_first, keys, edited) = each(
+    ("", "l2l1", chimes + clock),  // The clock is taken away below, which leaves its line.
+    ("", "l2", chimes + radio),    // I type a line after it.
+    (radio, "l2", chimes),         // I delete a line before it.
+  )
+
+  var rig = Rig.walked()
+  rig.reload(cloister + at_first)
+  rig.press(keys)
+  rig.save_but_fail()
+  write_map(cloister + edited)
+  if keys.ends_with("l1") { rig.press("u") }
+  expect rig.press(each("s", "fs")).contains("Saved 1 landmark")
+  expect Fs.files["map.txt"].utf8_lossy() == cloister + edited
+}
+
+test "but it's added again if it's gone, even beside one just like it that I typed before" {
+  run_as_written()
+  var rig = Rig.walked()
+  older = cloister + each("", chimes)
+  write_map(older)
+  rig.press("l2")
+  rig.save_but_fail()
+  write_map(older)
+  expect rig.press(each("s", "fs")).contains("Saved 1 landmark")
+  expect Fs.files["map.txt"].utf8_lossy() == older + chimes
+}
+
 test "whichever call to the disk fails, a save that leaves the file alone changes only the notice" {
   run_as_written()
   var rig = Rig.new(closet)
