@@ -352,11 +352,27 @@ pub data Line { text: Text, number: Int }
 // The landmarks in the file, and those in the level.
 pub data Desk { in_file: List<Line> = [], saved: List<Line> = [], unsaved: List<Line> = [] }
 
+// This is all that a save does if it fails at its very end.
+pub fn Desk.write(edit self) {
+  for line in @unsaved { @in_file.push_unique(line) }
+}
+
 pub fn Desk.save(edit self) {
-  @in_file.extend(@unsaved)
+  @write()
   @saved.append(replace(edit @unsaved, []))
 }
 
-pub fn Desk.reload(edit self) { @saved = @in_file }
+pub fn Desk.reload(edit self) {
+  @saved = @in_file
+  for left in @unsaved.filter(line => @in_file.has(line)) {
+    at = @saved.find_last_where(line => line.text == left.text) else panic("it's in the file")
+    _ = @saved.remove(at)
+  }
+}
+
+// Whether the line is just like one that a failed save has left of an unsaved landmark.
+pub fn Desk.is_in_doubt(self, line: Line) -> Bool {
+  @unsaved.any(left => left.text == line.text and @in_file.has(left))
+}
 
 pub fn texts(lines: [Line]) -> List<Text> { lines.map(line => line.text) }

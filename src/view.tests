@@ -1277,14 +1277,25 @@ test "each landmark that I put down or type is one of its own, in the file and i
         at = if rng.below(2) == 0 { desk.in_file.size } else { rng.below(desk.in_file.size + 1) }
         desk.in_file.insert(at, model.Line { text: drawn_line(edit rng), number: -1 - turn })
       }
-      2 if not desk.in_file.is_empty() => _ = desk.in_file.remove(rng.below(desk.in_file.size))
+      2 if not desk.in_file.is_empty() => {
+        // No program could tell which of two such lines has gone, which is README.md's limit.
+        at = rng.below(desk.in_file.size)
+        if not desk.is_in_doubt(desk.in_file[at]) { _ = desk.in_file.remove(at) }
+      }
       else => {}
     }
 
     write_map(closet + model.texts(desk.in_file).join(""))
-    if not desk.unsaved.is_empty() and rng.below(4) == 0 {
-      // The model isn't told, since this must make no difference.
-      rig.save_in_vain(Mishap.all[rng.below(Mishap.all.size)])
+    if desk.unsaved.any(line => not desk.in_file.has(line)) {
+      match rng.below(4) {
+        // The model isn't told, since this must make no difference.
+        0 => rig.save_in_vain(Mishap.all[rng.below(Mishap.all.size)])
+        1 => {
+          rig.save_but_fail()
+          desk.write()
+        }
+        else => {}
+      }
     }
 
     rig.press(key)
