@@ -40,7 +40,7 @@ None.
 - In a replay, an arrow only skips to the end. Choosing a landmark pauses the replay.
 - Of several floor landmarks at one place, the last is the one that's felt.
 - A save is refused if the file's tiles have changed since it was last loaded, or it's no longer a valid map, or the landmarks wouldn't load again as they are.
-- A failed save may have reached the file if it had begun to write, and the file then can't be read or isn't as it was. Its landmarks still count as unsaved, so quitting prints them. Taking one away leaves its line there, for the next reload to find.
+- A failed save may have reached the file if it had begun to write, and the file then can't be read or isn't as it was. Its landmarks still count as unsaved, so quitting prints them. Taking one away leaves its line there, for the next reload to find. Its lines are looked for anywhere in the file, beyond those that the file had before it. Of several that are just alike, the last is taken for the save's.
 - A save replaces the file. It follows a symbolic link, but another hard link keeps the old text. While another copy of the program is saving the same file, the screen waits for it.
 - Walks aren't saved.
 - A reload keeps the walk and the unsaved landmarks by column and row, so they don't move with a room if I insert a row above it.

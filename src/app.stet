@@ -221,8 +221,8 @@ pub fn App.visit_worst(edit self) {
 
 pub fn App.unsaved_landmarks(self) -> [Landmark] { @level.landmarks[@saved_count..] }
 
-pub fn App.mark_unconfirmed(edit self) {
-  @failed_save = FailedSave { saved_count: @saved_count, landmarks: @unsaved_landmarks() }
+pub fn App.mark_unconfirmed(edit self, take others: List<Landmark>) {
+  @failed_save = FailedSave { others, landmarks: @unsaved_landmarks() }
 }
 
 pub fn App.mark_saved(edit self) {
@@ -318,11 +318,10 @@ pub fn App.reload(edit self, take in_file: Level) -> List<Landmark> {
   }
 
   // The level is the file's, and then the unsaved landmarks. The only ones that aren't repeated are
-  // those that a failed save left at the file's end.
+  // those that a failed save left in the file.
   claim if succeeds {
     identical(@level.value, Level { ..in_file, landmarks: @level.landmarks })
-      and in_file.landmarks.is_prefix_of(@level.landmarks)
-      and 0 <= in_file.landmarks.size - @saved_count <= old @failed_save.landmarks.size
+      and @level.landmarks[..@saved_count] == (old @failed_save).others_in(in_file.landmarks)
   }
 
   // The walk keeps its steps up to the first that's blocked, and pauses at the one that was shown.
@@ -344,9 +343,9 @@ pub fn App.reload(edit self, take in_file: Level) -> List<Landmark> {
   }
 
   // What a failed save has left in the file stays unsaved, since it may not have reached the disk.
-  saved_count = in_file.landmarks.size - @failed_save.already_written(in_file.landmarks)
   var level = in_file
-  level.landmarks.truncate(saved_count)
+  level.landmarks = @failed_save.others_in(level.landmarks)
+  saved_count = level.landmarks.size
   gone = without(@level.landmarks[..@saved_count], level.landmarks)
   level.landmarks.extend(unsaved)
 
@@ -373,7 +372,7 @@ pub fn App.reload(edit self, take in_file: Level) -> List<Landmark> {
     ..App.with_walk(level, walk),
     replay,
     saved_count,
-    failed_save: FailedSave { ..@failed_save, saved_count },
+    failed_save: @failed_save,
     inherited_count,
     map_mode: @map_mode,
     notice,

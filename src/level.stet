@@ -38,6 +38,8 @@ pub fn without(landmarks: [Landmark], others: [Landmark]) -> List<Landmark> {
     copies(result, landmark) == max(copies(landmarks, landmark) - copies(others, landmark), 0)
   }
 
+  claim if others.is_empty() { result == landmarks }
+
   var to_cancel = Map<Landmark, Int>(), rest = List<Landmark>()
   for other in others { to_cancel.increment(other) }
   for landmark in landmarks {

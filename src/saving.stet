@@ -1,6 +1,6 @@
 // Adds landmarks to the end of a map file, and leaves the rest as its author wrote it.
 import io
-import ./level { Landmark, Level }
+import ./level { Landmark, Level, copies, without }
 import ./map_file
 
 pub table Refusal | reason: Str {
@@ -9,12 +9,12 @@ pub table Refusal | reason: Str {
   would_not_load  | "the landmarks wouldn't load again as they are"
 }
 
-// A save that failed at its very end has written its `landmarks` all the same, after the
-// `saved_count` that were known to be in the file. There are none if no such save is in doubt.
-pub data FailedSave { saved_count: Size = 0, landmarks: List<Landmark> = [] }
+// A save that fails at its very end has written its `landmarks` all the same. `others` are the ones
+// that the file had besides. If no save is in doubt, there are no `landmarks`.
+pub data FailedSave { others: List<Landmark> = [], landmarks: List<Landmark> = [] }
 
 // A save has failed, but it may have reached the file. After any other failure, it hasn't.
-pub data Unconfirmed { problem: io.Error }
+pub data Unconfirmed { problem: io.Error, others: List<Landmark> }
 
 // The file is read again, since its author may have it open in an editor too.
 pub fn save(path: Path, level: Level, failed: FailedSave, landmarks: [Landmark]) {
@@ -33,7 +33,8 @@ pub fn save(path: Path, level: Level, failed: FailedSave, landmarks: [Landmark])
     // The error doesn't say whether it came before the new file took the old one's place.
     contents = replaced else fail problem
     if surely_holds(path, contents) { fail problem }
-    fail Unconfirmed { problem }
+    was = loaded(contents) else panic("only a file that loads is replaced")
+    fail Unconfirmed { problem, others: failed.others_in(was.landmarks) }
   }
 }
 
@@ -43,8 +44,7 @@ fn surely_holds(path: Path, contents: [u8]) -> Bool {
 }
 
 // Whether the longer file keeps every byte of the other, and loads as the same level with just
-// these landmarks added. Only those of a failed save may have been there already, and none of the
-// saved ones can stand in for them.
+// these landmarks added. None is left out, unless a failed save has left it there already.
 spec fn only_adds(contents: [u8], longer: [u8], failed: FailedSave, landmarks: [Landmark]) -> Bool {
   contents.is_prefix_of(longer)
     and loaded(contents) is some(was)
@@ -52,10 +52,11 @@ spec fn only_adds(contents: [u8], longer: [u8], failed: FailedSave, landmarks: [
     and now.tiles == was.tiles
     and (now.columns, now.rows, now.start) == (was.columns, was.rows, was.start)
     and now.landmarks.starts_with(was.landmarks)
-    and now.landmarks.ends_with(landmarks)
-    and max(min(failed.saved_count, was.landmarks.size), was.landmarks.size - failed.landmarks.size)
-      <= now.landmarks.size - landmarks.size
-      <= was.landmarks.size
+    and (not failed.landmarks.is_empty() or now.landmarks == was.landmarks + landmarks)
+    and every landmark: Landmark {
+      copies(now.landmarks, landmark) + failed.copies_left(was.landmarks, landmark)
+        == copies(was.landmarks, landmark) + copies(landmarks, landmark)
+    }
 }
 
 fn extended(contents: [u8], level: Level, failed: FailedSave, landmarks: [Landmark]) -> List<u8> {
@@ -66,7 +67,7 @@ fn extended(contents: [u8], level: Level, failed: FailedSave, landmarks: [Landma
   current = loaded(contents) else fail Refusal.map_changed
   if current.tiles != level.tiles { fail Refusal.map_changed }
 
-  missing = landmarks[failed.already_written(current.landmarks)..]
+  missing = without(landmarks, failed.left_in(current.landmarks))
   line_end = if contents.contains("\r\n") { "\r\n" } else { "\n" }
   var added = ""
   if not contents.ends_with("\n") { added.add(line_end) }
@@ -81,16 +82,30 @@ fn extended(contents: [u8], level: Level, failed: FailedSave, landmarks: [Landma
   longer
 }
 
-// How many of its first landmarks the file ends with, beyond the saved ones.
-pub fn FailedSave.already_written(self, in_file: [Landmark]) -> Size {
-  claim result <= @landmarks.size and in_file.ends_with(@landmarks[..result])
-  claim result == 0 or @saved_count + result <= in_file.size
+// How many lines for this landmark are taken to be the save's. They're no more than it wrote, and
+// none that the file had before it.
+pub spec fn FailedSave.copies_left(self, in_file: [Landmark], landmark: Landmark) -> Int {
+  min(copies(@landmarks, landmark), max(copies(in_file, landmark) - copies(@others, landmark), 0))
+}
 
-  for count in reverse 1..=min(@landmarks.size, in_file.size - @saved_count) {
-    if in_file.ends_with(@landmarks[..count]) { return count }
+// Those of the save's landmarks that the file has. Its author may have edited around them since.
+fn FailedSave.left_in(self, in_file: [Landmark]) -> List<Landmark> {
+  claim every landmark: Landmark { copies(result, landmark) == @copies_left(in_file, landmark) }
+  claim if @landmarks.is_empty() { result.is_empty() }
+
+  absent = without(@landmarks, without(in_file, @others))
+  without(@landmarks, absent)
+}
+
+// The rest of the file's landmarks. Of lines that are just alike, the last is taken for the save's.
+pub fn FailedSave.others_in(self, in_file: [Landmark]) -> List<Landmark> {
+  claim every landmark: Landmark {
+    copies(result, landmark) == copies(in_file, landmark) - @copies_left(in_file, landmark)
   }
 
-  0
+  claim if @landmarks.is_empty() { result == in_file }
+
+  without(in_file.reversed(), @left_in(in_file)).reversed()
 }
 
 fn loaded(contents: [u8]) -> Level? {

@@ -203,10 +203,10 @@ fn save_landmarks(edit app: App, map_path: Path) {
   }
 
   saving.save(map_path, app.level.value, app.failed_save, app.unsaved_landmarks()) catch e {
-    if e is saving.Unconfirmed(_) { app.mark_unconfirmed() }
+    if e is saving.Unconfirmed { others, .. } { app.mark_unconfirmed(others) }
     app.notice = match e {
       saving.Refusal(refusal) => "Not saved: {refusal.reason}."
-      io.Error(problem) | saving.Unconfirmed { problem } => "Not saved: {problem}"
+      io.Error(problem) | saving.Unconfirmed { problem, .. } => "Not saved: {problem}"
     }
 
     return
