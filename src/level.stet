@@ -42,7 +42,14 @@ pub fn without(landmarks: [Landmark], others: [Landmark]) -> List<Landmark> {
 
   var to_cancel = Map<Landmark, Int>(), rest = List<Landmark>()
   for other in others { to_cancel.increment(other) }
-  for landmark in landmarks {
+  for done, landmark in landmarks {
+    invariant every kind: Landmark {
+      surplus = copies(landmarks[..done], kind) - copies(others, kind)
+      copies(rest, kind) == max(surplus, 0) and (to_cancel.get(kind) else 0) == max(-surplus, 0)
+    }
+
+    invariant if others.is_empty() { rest == landmarks[..done] }
+
     if edit to_cancel.get(landmark) is some(count) and count > 0 {
       count -= 1
     } else {
