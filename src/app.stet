@@ -306,6 +306,15 @@ pub fn App.reload(edit self, take in_file: Level) -> List<Landmark> {
     == any landmark in old @unsaved_landmarks() { not in_file.can_stand_at(landmark.cell) }
   claim if fails { identical(self, old self) }
 
+  // The one that it names is the oldest such, and `u` gets to it after just that many others.
+  claim if fails Stranded(stranded) {
+    at = @unsaved_landmarks().size - 1 - stranded.newer_count
+    at >= 0
+      and @unsaved_landmarks()[at] == stranded.landmark
+      and not in_file.can_stand_at(stranded.landmark.cell)
+      and every older in @unsaved_landmarks()[..at] { in_file.can_stand_at(older.cell) }
+  }
+
   // No unsaved landmark is lost, moved or counted as saved.
   claim @unsaved_landmarks() == old @unsaved_landmarks()
 

@@ -198,6 +198,11 @@ fn save_landmarks(edit app: App, map_path: Path) {
       and written == current.unsaved_landmarks()
   }
 
+  // A save that's refused, or that surely left the file alone, makes no difference later.
+  claim (saving.save returned _)
+    or (saving.save failed saving.Unconfirmed(_))
+    or app.is_only_notified(old app)
+
   if app.unsaved_landmarks().is_empty() {
     return app.notice.add("There's no new landmark to save.")
   }
