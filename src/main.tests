@@ -102,6 +102,24 @@ test "after a reload, quitting prints just the landmarks that are still unsaved"
     == unsaved
 }
 
+test "quitting prints every landmark after a refused reload, and none that was saved and has gone" {
+  run_as_written()
+  all_three = "landmark 1,1 sound 9 wind chimes\nlandmark 2,1 floor a rubber mat\nlandmark 3,1 sound 4 ticking clock\n"
+  (keys, printed) = each(("l2\x1b[Cl4\x1b[Cl1", all_three), ("l2s", ""))
+  Stdin.after(1s, keys)
+  Stdin.after(3s, "fq")
+  _ = tasks.all(
+    () => main(),
+    () => {
+      _ = tasks.sleep(2s)
+      Fs.files["map.txt"] = copy "floor . stone\n|#.....".bytes
+    },
+  )
+
+  expect (Stdout.out.utf8_lossy().cut_text("add these lines to the map file.\n").1 else "")
+    == printed
+}
+
 type Action = step | add_mat | add_clock | undo | save | replay | new_walk | reload
 
 test "each landmark ends up in the file or is printed, once, unless it's taken away" (

@@ -98,6 +98,8 @@ fn reload_a_large_hall() {
   session.press("f", "Map reloaded.")
   session.press("[", "On gravel.")
   session.press("us", "Saved 5 landmarks")
+  io.save("map.txt", "floor . gravel\n{hall}")
+  session.press("f", "and 2 more.")
   session.quit()
 }
 
