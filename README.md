@@ -75,21 +75,22 @@ The proofs start from the level once it's loaded, and stop short of the screen. 
 - **The score.** Its three figures are those of the confusion map, and the score without the newest landmark is that of the same level less that landmark.
 - **Advice.** Adding a listed landmark gives exactly the score and the confusion map that the list holds for it, and that score is better than the level's was. You stay where you are, and your walk keeps its steps. The list is best first, with ties by row and then column. After a full search, no place that's left out is better than one in it, or helps at all if it has fewer than five. After a stopped one, that holds of the places that were tried. Asking, searching, moving the selection and closing the list change neither the level nor the walk, and the advice's screen uses no file.
 - **Replays.** After any key, the replay and the Was walk make the same moves through the same places as your walk. At each step of a replay, the candidates and the longest confusion are those of the walk up to there. (The map draws those. The summary below the log is always of the whole walk.) Was is the same level less the newest landmark, and no description or confusion map is out of date. A landmark never changes where you can stand.
-- **Reloading.** The level becomes the one in the file that was just read, followed by your unsaved landmarks, which stay unsaved. All of the above then holds of it. A valid map is refused only if it has nowhere to stand at an unsaved landmark. A reload writes to no file, and if it fails, only the notice changes.
-  - After a failed save, and until one works, the file's last landmarks are taken for your unsaved ones if they're the same, even if you typed them. They then count once, as unsaved. That this happens at no other time is only tested.
+- **Reloading.** The level becomes the one in the file that was just read, followed by your unsaved landmarks, which stay unsaved. All of the above then holds of it. A valid map is refused only if it has nowhere to stand at an unsaved landmark, and the reload reports the oldest such and how many are newer. Otherwise it reports exactly the landmarks that have left the level. (Putting those reports in the notice is only tested.) A reload writes to no file, and if it fails, only the notice changes.
+  - While a failed save is in doubt (see Limits), the file's landmarks are counted without that save's lines, which are no more than it wrote. The order of the rest is then only tested, and so is keeping track of what that save wrote and what the file had before it.
 - **Your walk after a reload.** If you can still stand where it began, it keeps its steps up to the first that's blocked. A replay is paused at the step that was shown, or you're at the walk's end if that comes first. The map stays shown or hidden.
 - **The hidden map.** In one level, two walks that make the same moves and get the same words have the same counts, the same chart of confusion and the same steps as their longest confusion. That nothing else on the screen gives away where you are is only tested.
-- **Saving.** The text that a save makes keeps every byte that the file has just then, and only a save writes to a file. A landmark stays unsaved until a save of it reports success or you take it away. That the text reaches the disk is only tested.
+- **Saving.** The text that a save makes keeps every byte that the file has just then, and only a save writes to a file. A landmark stays unsaved until a save of it reports success or you take it away. A save that doesn't work changes only the notice, unless it's judged that it may have reached the file. That judgment is only tested, as is that the text reaches the disk.
 
 ## What's checked on every save
-The new text has to load as the same level as the file did, with nothing added but the new landmarks, or the save is refused. It's proved that no save skips this check. That a good save passes it is only tested.
+The new text has to load as the same level as the file did, with the new landmarks added and nothing else, or the save is refused. Only a line that a save in doubt has left is not added again. It's proved that no save skips this check. That a good save passes it is only tested.
 
 ## What's only tested
 - Against a slow model, on generated levels of up to 9 by 6 with landmarks: reading the map, which places are neighbors, each whole description, including its Touch and Door sentences, and the log in each frame of a replay. The model also checks the volumes, the candidates and both confusion measures, and on levels of up to 15 places, the score and the advice after each try.
 - On generated levels: that places that sound alike are blocked in the same ways, and that with the map hidden the screen's text is the same from each of them, including Was and the notices of `w` and `d`.
-- By examples and random keys: mistakes in a map, that invisible characters don't count in a name, what each key does, the drawn maps, and that each landmark is saved or printed once.
+- By examples and random keys: mistakes in a map, that no line between two rows is skipped, that a key which the screen suggests does what it says, that invisible characters don't count in a name, what each key does, the drawn maps, and that each landmark is saved or printed once.
 - For advice: that the screen shows the list's scores and the selected entry's map, that only Enter adds a landmark, that the list and the place are both in view, and on the built program, how soon it answers.
 - For reloading: that only `f` does it, and not in a menu, a search or a list, the notices, that `w` begins again, when Was is withheld, and that `s` works afterward. The slow model checks the words, counts and scores after generated edits.
+- With generated keys, typed and deleted lines, and saves that fail: that the file and the level have each landmark once, however alike they are. With generated keys and edits: that you're told of each one that leaves the level.
 - By simulation: saving during a crash, on a failing disk, or at the same time as someone else, and that saving again after a failure repeats no landmark, even with a reload in between.
 
 ## Limits
