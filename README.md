@@ -94,7 +94,11 @@ The new text has to load as the same level as the file did, with the new landmar
 - By simulation: saving during a crash, on a failing disk, or at the same time as someone else, and that saving again after a failure repeats no landmark, even with a reload in between.
 
 ## Limits
-Nothing is saved unasked. Unsaved landmarks are printed when you quit, but closing the terminal loses them.
+The confusion map, the score and the advice are lower bounds, since ruling out several look-alikes on one walk can take longer than ruling out any one of them. The cloister's true worst is 11 steps, not 10.
+
+Nothing is saved unasked, and walks are never saved. Unsaved landmarks are printed when you quit, but closing the terminal loses them. SIGTERM during a wait of over 5 s, such as a long reload, also ends the program without printing them.
+
+Unsaved landmarks and the walk stay at their column and row in a reload. If you insert a row or a column, they don't move with the rooms around them.
 
 If the disk fails just as a save ends, the save may have reached the file, though its landmarks stay unsaved. Only then can a line there be taken for an unsaved landmark, even if you typed it, and only for one that was in that save. `s` then doesn't add it again, and `f` counts it once, as unsaved. That lasts until a save works or you take the landmark away.
 
@@ -103,5 +107,7 @@ A first or last row that has lost its `|` can't be told from a comment if it beg
 Names go into descriptions as they are, and one that imitates the wording isn't refused. A fixture called "wall north and" can make places sound alike that are blocked in different ways. A bump then tells them apart without ruling one out, and the confusion map and the advice can't be relied on.
 
 A map has no size limit. Loading one or adding a landmark takes about 0.1 s at 200 by 200, and 1 to 3 s at 1,000 by 1,000, which needs about 400 MB to load and over 800 MB with landmarks. A step takes up to 2 ms and 0.15 s at those sizes, and adding or taking away a landmark takes each step of the walk again. So does reloading, which with ten steps and a few landmarks takes about 0.1 s at 200 by 200, and 5 s and 1 GB at 1,000 by 1,000.
+
+Some maps cost more than that. With 50 loud sounds at 200 by 200, a reload takes about 3 s, and some floors with a repeating pattern take about 7 s to load at 1,000 by 1,000.
 
 Advice takes about as long for each place as adding a landmark does. A full search takes 0.4 s in the cloister and about a quarter of an hour at 200 by 200. At 1,000 by 1,000 it tries a place a second and needs about 1 GB, so stop it with Escape.
