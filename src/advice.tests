@@ -1,9 +1,9 @@
 import random
+import ./fixtures { cloister, figures }
 import ./map_file
 import ./model { Figures, Mark, Place, World }
 import ./level { Sound }
 
-const cloister: Str = embed "../levels/cloister.txt"
 const clock: Feature = :sound(Sound { name: "ticking clock", volume: 4 })
 const radio: Feature = :sound(Sound { name: "radio", volume: 16 })
 const mat: Feature = :floor("a rubber mat")
@@ -11,11 +11,6 @@ const mat: Feature = :floor("a rubber mat")
 fn started(file: Str, feature: Feature) -> Search {
   level = map_file.parse(file)
   Search.new(Frozen.of(level), survey_of(level), feature)
-}
-
-fn figures(found: Score) -> Figures {
-  worst = if found.worst is :steps(steps) { steps } else { model.never_sure }
-  (worst, found.worst_count, found.alike_count)
 }
 
 fn Search.listed(self) -> List<(Place, Figures)> {

@@ -1,24 +1,35 @@
 // These tests run the real main on a fake terminal. Time is simulated, so waiting takes no time.
 import sockets { FakeSignals }
-import system { FakeDisk, FakeEnv, FakeLog, FakeStdin, FakeStdout }
+import system { FakeEnv, FakeLog, FakeStdin, FakeStdout }
 import tasks
 import unix { FakeTerminal }
+import ./fixtures { disk_with_map, map_on_disk, write_map }
 
 const corridor = "floor . stone\n|......"
 
-fn disk_with_map() -> FakeDisk {
-  var disk = FakeDisk.new()
-  disk.files["map.txt"] = copy corridor.bytes
-  disk
-}
-
 with Env = FakeEnv { vars: Map(), arguments: ["map.txt"] },
-  Fs, Disk, FileInfo, FileControl = disk_with_map(),
+  Fs, Disk, FileInfo, FileControl = disk_with_map(corridor),
   Log = FakeLog.new(),
   Signals = FakeSignals.new(),
   Stdin = FakeStdin { input: [], stays_open: true },
   Stdout, Console = FakeStdout.new(),
   Terminal = FakeTerminal.new()
+
+// The lines that the program printed as it ended, below their heading.
+fn printed_landmarks() -> Text {
+  Stdout.out.utf8_lossy().cut_text("add these lines to the map file.\n").1 else ""
+}
+
+// Runs the program, and replaces the map file once `delay` has passed.
+fn run_and_edit_map(delay: Duration, file: Str) {
+  _ = tasks.all(
+    () => main(),
+    () => {
+      _ = tasks.sleep(delay)
+      write_map(file)
+    },
+  )
+}
 
 test "q quits, and the terminal is put back" {
   // If the q were lost, the program would rightly keep running.
@@ -50,7 +61,7 @@ test "it says so if there's no terminal" {
 test "a mistake in the map is reported with its line" {
   run_as_written()
   (rows, mistake) = each(("|.x", "line 2: no floor"), ("|..\n#.\n|..", "line 3: expected a row"))
-  Fs.files["map.txt"] = copy "floor . stone\n{rows}".bytes
+  write_map("floor . stone\n{rows}")
   Stdin.after(1s, "q")  // If the map were accepted, the program would keep running.
   expect main() == 1
   expect Log.lines.any(line => line.contains("map.txt") and line.contains(mistake))
@@ -67,7 +78,7 @@ test "landmarks that weren't saved are printed, however the program ends" {
   Stdin.after(1s, "l4s\x1b[Cl1")
   if each(true, false) { Signals.after(2s, :term) } else { Stdin.after(2s, each("q", "\x03")) }
   _ = main()
-  expect Fs.files["map.txt"] == "{corridor}\nlandmark 1,1 floor a rubber mat\n"
+  expect map_on_disk() == "{corridor}\nlandmark 1,1 floor a rubber mat\n"
   expect Stdout.out.ends_with("the map file.\nlandmark 2,1 sound 4 ticking clock\n")
 }
 
@@ -77,9 +88,8 @@ test "an advised landmark is printed only if Enter added it" {
   Stdin.after(1s, "a4")
   Stdin.after(2s, key)
   Stdin.after(3s, "q")
-  expect main() == 0 and Fs.files["map.txt"] == corridor
-  printed = Stdout.out.utf8_lossy().cut_text("add these lines to the map file.\n").1 else ""
-  expect printed == if is_added { "landmark 2,1 floor a rubber mat\n" } else { "" }
+  expect main() == 0 and map_on_disk() == corridor
+  expect printed_landmarks() == if is_added { "landmark 2,1 floor a rubber mat\n" } else { "" }
 }
 
 test "after a reload, quitting prints just the landmarks that are still unsaved" {
@@ -89,17 +99,9 @@ test "after a reload, quitting prints just the landmarks that are still unsaved"
   (keys, saved, unsaved) = each(("fq", "", mat), ("fsq", mat, ""), ("fuq", "", ""))
   Stdin.after(1s, "l4")
   Stdin.after(3s, keys)
-  _ = tasks.all(
-    () => main(),
-    () => {
-      _ = tasks.sleep(2s)
-      Fs.files["map.txt"] = copy edited.bytes
-    },
-  )
-
-  expect Fs.files["map.txt"] == "{edited}{saved}"
-  expect (Stdout.out.utf8_lossy().cut_text("add these lines to the map file.\n").1 else "")
-    == unsaved
+  run_and_edit_map(2s, edited)
+  expect map_on_disk() == "{edited}{saved}"
+  expect printed_landmarks() == unsaved
 }
 
 test "quitting prints every landmark after a refused reload, and none that was saved and has gone" {
@@ -108,16 +110,8 @@ test "quitting prints every landmark after a refused reload, and none that was s
   (keys, printed) = each(("l2\x1b[Cl4\x1b[Cl1", all_three), ("l2s", ""))
   Stdin.after(1s, keys)
   Stdin.after(3s, "fq")
-  _ = tasks.all(
-    () => main(),
-    () => {
-      _ = tasks.sleep(2s)
-      Fs.files["map.txt"] = copy "floor . stone\n|#.....".bytes
-    },
-  )
-
-  expect (Stdout.out.utf8_lossy().cut_text("add these lines to the map file.\n").1 else "")
-    == printed
+  run_and_edit_map(2s, "floor . stone\n|#.....")
+  expect printed_landmarks() == printed
 }
 
 type Action = step | add_mat | add_clock | undo | save | replay | new_walk | reload
@@ -159,8 +153,6 @@ test "each landmark ends up in the file or is printed, once, unless it's taken a
   Stdin.after(1s, keys)
   Stdin.after(2s, if is_quit { "q" } else { "\x03" })
   _ = main()
-  expect Fs.files["map.txt"]
-    == if saved.is_empty() { corridor } else { "{corridor}\n{saved.join("")}" }
-  printed = Stdout.out.utf8_lossy().cut_text("add these lines to the map file.\n").1 else ""
-  expect printed == unsaved.join("")
+  expect map_on_disk() == if saved.is_empty() { corridor } else { "{corridor}\n{saved.join("")}" }
+  expect printed_landmarks() == unsaved.join("")
 }

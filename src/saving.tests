@@ -1,7 +1,8 @@
 import random
 import sim
-import system { FakeDisk, FakeLog }
+import system { FakeLog }
 import tasks
+import ./fixtures { disk_with_map, map_on_disk, write_map }
 import ./grid { Cell }
 import ./level { Feature, Sound }
 import ./model { World }
@@ -14,21 +15,14 @@ const bell = Landmark {
   feature: :sound(Sound { name: "old bell", volume: 7 }),
 }
 
-fn disk_with_map() -> FakeDisk {
-  var disk = FakeDisk.new()
-  disk.files["map.txt"] = copy original.bytes
-  disk
-}
-
-with Fs, Disk, FileInfo, FileControl = disk_with_map(), Log = FakeLog.new()
-
-fn on_disk() -> Text { Fs.files["map.txt"].utf8_lossy() }
+with Fs, Disk, FileInfo, FileControl = disk_with_map(original), Log = FakeLog.new()
 
 test "landmarks are added as lines that read back the same" {
   run_as_written()
   save("map.txt", map_file.parse(original), FailedSave {}, [mat, bell])
-  expect on_disk() == "{original}landmark 1,1 floor a rubber mat\nlandmark 3,1 sound 7 old bell\n"
-  expect map_file.parse(on_disk()).landmarks == [mat, bell]
+  expect map_on_disk()
+    == "{original}landmark 1,1 floor a rubber mat\nlandmark 3,1 sound 7 old bell\n"
+  expect map_file.parse(map_on_disk()).landmarks == [mat, bell]
 }
 
 test "the file's line endings are kept, even if its last line has none" {
@@ -81,23 +75,23 @@ test "a landmark that wouldn't load again as it is never reaches the file" {
     bell,
     odd,
   ]) fails Refusal.would_not_load
-  expect on_disk() == original
+  expect map_on_disk() == original
 }
 
 test "other edits that were made meanwhile are kept" {
   run_as_written()
   edited = "{original}start 2,1\nlandmark 2,1 floor a rug\n"
-  Fs.files["map.txt"] = copy edited.bytes
+  write_map(edited)
   save("map.txt", map_file.parse(original), FailedSave {}, [mat])
-  expect on_disk() == "{edited}landmark 1,1 floor a rubber mat\n"
+  expect map_on_disk() == "{edited}landmark 1,1 floor a rubber mat\n"
 }
 
 test "a map that has been redrawn or broken meanwhile is left alone" {
   run_as_written()
   changed = each("{original}|...\n", "|...\n{original}", "{original}oops")
-  Fs.files["map.txt"] = copy changed.bytes
+  write_map(changed)
   expect save("map.txt", map_file.parse(original), FailedSave {}, [mat]) fails Refusal.map_changed
-  expect on_disk() == changed
+  expect map_on_disk() == changed
 }
 
 test "two designers who save at once both keep their landmarks" {
@@ -109,7 +103,7 @@ test "two designers who save at once both keep their landmarks" {
     })
 
     for landmark in saved.filter_map(landmark => landmark) {
-      expect map_file.parse(on_disk()).landmarks.has(landmark)
+      expect map_file.parse(map_on_disk()).landmarks.has(landmark)
     }
   })
 }
@@ -121,5 +115,5 @@ test "a crash or a failing disk leaves the old map, with whole landmarks or none
   }))
 
   Disk.restart(Sim.below(9))
-  expect on_disk().replace("landmark 1,1 floor a rubber mat\n", "") == original
+  expect map_on_disk().replace("landmark 1,1 floor a rubber mat\n", "") == original
 }

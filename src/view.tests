@@ -1,25 +1,19 @@
 // A Session runs the view with no terminal.
 import random
 import sim
-import system { FakeDisk, FakeLog }
+import system { FakeLog }
+import ./fixtures { cloister, disk_with_map, figures, map_on_disk, write_map }
 import ./map_file
 import ./model { World }
 import ./score
 
-const cloister: Str = embed "../levels/cloister.txt"
 const north = "\x1b[A"
 const south = "\x1b[B"
 const east = "\x1b[C"
 const west = "\x1b[D"
 const escape = "\x1b"
 
-fn disk_with_map() -> FakeDisk {
-  var disk = FakeDisk.new()
-  disk.files["map.txt"] = copy cloister.bytes
-  disk
-}
-
-with Fs, Disk, FileInfo, FileControl = disk_with_map(), Log = FakeLog.new()
+with Fs, Disk, FileInfo, FileControl = disk_with_map(cloister), Log = FakeLog.new()
 
 type Rig { app: App, session: ui.Session }
 
@@ -386,7 +380,7 @@ test "s saves each landmark once, and says if it couldn't" {
   var rig = Rig.new(cloister)
   expect rig.press("l4s").contains("Saved 1 landmark")
     and rig.press("s").contains("no new landmark")
-  expect Fs.files["map.txt"] == "{cloister}landmark 5,6 floor a rubber mat\n"
+  expect map_on_disk() == "{cloister}landmark 5,6 floor a rubber mat\n"
   Fs.free_bytes = 0
   expect rig.press("l1s").contains("Not saved") and rig.app.unsaved_landmarks().size == 1
 }
@@ -398,12 +392,12 @@ test "s doesn't repeat a landmark that a failed save had already written" {
   expect rig.press("l4s").contains("Not saved")
   Fs.syncs_before_failure = none
   expect rig.press("s").contains("Saved 1 landmark")
-  expect Fs.files["map.txt"].utf8_lossy() == "{cloister}landmark 5,6 floor a rubber mat\n"
+  expect map_on_disk() == "{cloister}landmark 5,6 floor a rubber mat\n"
 }
 
 test "however saves fail, each landmark is in the file once after one succeeds" {
   level = "floor . moss\n|...\n"
-  Fs.files["map.txt"] = copy level.bytes
+  write_map(level)
   var rig = Rig.new(level)
 
   // A designer may put down the same landmark twice, and then it's in the file twice.
@@ -412,8 +406,7 @@ test "however saves fail, each landmark is in the file once after one succeeds" 
   rig.press("s")
   expect rig.app.unsaved_landmarks().is_empty()
   Disk.restart(Sim.below(9))
-  expect Fs.files["map.txt"].utf8_lossy()
-    == "{level}landmark 1,1 floor a rubber mat\nlandmark 1,1 {feature}\n"
+  expect map_on_disk() == "{level}landmark 1,1 floor a rubber mat\nlandmark 1,1 {feature}\n"
 }
 
 test "and that holds with a reload after each save" {
@@ -429,7 +422,7 @@ test "and that holds with a reload after each save" {
   rig.press("s")
   expect rig.app.level.landmarks.size == 2 and rig.app.unsaved_landmarks().is_empty()
   Disk.restart(Sim.below(9))
-  expect Fs.files["map.txt"].utf8_lossy() == level + "landmark 1,1 floor a rubber mat\n".repeat(2)
+  expect map_on_disk() == level + "landmark 1,1 floor a rubber mat\n".repeat(2)
 }
 
 // Lets a search try up to this many places, and returns the screen.
@@ -554,7 +547,7 @@ test "during a search or a list, q quits and the other keys do nothing" {
     expect rig.press(key) == screen
   }
 
-  expect Fs.files["map.txt"] == cloister
+  expect map_on_disk() == cloister
   if each(false, true) {
     rig.press("q")
     expect rig.session.has_quit()
@@ -585,7 +578,7 @@ test "Enter adds the selected landmark, and leaves me and my walk where they wer
     expect rig.press("u").contains("Score: worst 10 steps at 8 places, 194 with a look-alike")
   } else {
     rig.press("s")
-    expect Fs.files["map.txt"] == "{cloister}landmark 14,6 sound 16 radio\n"
+    expect map_on_disk() == "{cloister}landmark 14,6 sound 16 radio\n"
   }
 }
 
@@ -669,8 +662,6 @@ const open_doors: Text = cloister.replace("door + closed 4", "door + open")
 const radio = "landmark 14,6 sound 16 radio\n"
 const chimes = "landmark 8,6 sound 9 wind chimes\n"
 
-fn write_map(file: Str) { Fs.files["map.txt"] = copy file.bytes }
-
 // Changes the map file, and presses f.
 fn Rig.reload(edit self, file: Str) -> ignorable Text {
   write_map(file)
@@ -718,7 +709,7 @@ test "f reloads the map and keeps my walk, and nothing else does" {
   expect rig.press("cc") == screen and counts(rig.app.walk) == [10, 6, 3, 3]
   rig.press("f")
   expect_open_doors(edit rig)
-  expect Fs.files["map.txt"] == open_doors
+  expect map_on_disk() == open_doors
 }
 
 test "an unsaved landmark is kept, and can be saved after a reload" {
@@ -732,7 +723,7 @@ test "an unsaved landmark is kept, and can be saved after a reload" {
   expect screen.contains("Score: worst 2 steps at 12 places, 141 with a look-alike")
   expect screen.contains("newest landmark: worst 7 steps at 8 places, 171 with a look-alike")
   expect rig.press("s").contains("Saved 1 landmark") and rig.app.unsaved_landmarks().is_empty()
-  expect Fs.files["map.txt"] == "{open_doors}landmark 8,6 sound 9 wind chimes\n"
+  expect map_on_disk() == "{open_doors}landmark 8,6 sound 9 wind chimes\n"
 }
 
 test "the file's landmarks count as saved, and can be moved or deleted" {
@@ -810,7 +801,7 @@ test "a reload doesn't repeat a landmark that a failed save had already written"
   Fs.syncs_before_failure = none
   rig.press(each("l1f", "fl1f"))
   expect rig.app.level.landmarks.size == 2 and rig.press("s").contains("Saved 2 landmarks")
-  expect Fs.files["map.txt"].utf8_lossy()
+  expect map_on_disk()
     == "{cloister}landmark 5,6 floor a rubber mat\nlandmark 5,6 sound 4 ticking clock\n"
 }
 
@@ -828,7 +819,7 @@ test "s adds a line of its own after one just like it that I typed" {
   rig.press("l2")
   write_map("{cloister}{chimes}")
   expect rig.press("s").contains("Saved 1 landmark")
-  expect Fs.files["map.txt"].utf8_lossy() == "{cloister}{chimes}{chimes}"
+  expect map_on_disk() == "{cloister}{chimes}{chimes}"
   screen = unwrapped(rig.reload("{cloister}{chimes.replace("8,6", "16,6")}{chimes}"))
   expect screen.contains("Score: worst 7 steps at 8 places, 185 with")
   expect not screen.contains("no longer")
@@ -839,7 +830,7 @@ type Mishap = missing | redrawn | denied | disk_full | first_sync_fails
 
 // Presses s during the mishap, and then puts everything right again.
 fn Rig.save_in_vain(edit self, mishap: Mishap) {
-  (file, free_bytes) = (Fs.files["map.txt"].utf8_lossy(), Fs.free_bytes)
+  (file, free_bytes) = (map_on_disk(), Fs.free_bytes)
   match mishap {
     :missing => _ = Fs.files.swap_remove("map.txt")
     :redrawn => write_map("floor . moss\n|.")
@@ -853,7 +844,7 @@ fn Rig.save_in_vain(edit self, mishap: Mishap) {
   Fs.free_bytes = free_bytes
   Fs.syncs_before_failure = none
   if mishap is :missing | :redrawn { write_map(file) }
-  expect Fs.files["map.txt"] == file
+  expect map_on_disk() == file
 }
 
 test "after a save that wrote nothing, a line that I type is still a landmark of its own" {
@@ -902,7 +893,7 @@ test "a failed save's line isn't repeated, wherever in the file it has ended up"
   write_map(cloister + edited)
   if keys.ends_with("l1") { rig.press("u") }
   expect rig.press(each("s", "fs")).contains("Saved 1 landmark")
-  expect Fs.files["map.txt"].utf8_lossy() == cloister + edited
+  expect map_on_disk() == cloister + edited
 }
 
 test "but it's added again if it's gone, even beside one just like it that I typed before" {
@@ -914,7 +905,7 @@ test "but it's added again if it's gone, even beside one just like it that I typ
   rig.save_but_fail()
   write_map(older)
   expect rig.press(each("s", "fs")).contains("Saved 1 landmark")
-  expect Fs.files["map.txt"].utf8_lossy() == older + chimes
+  expect map_on_disk() == older + chimes
 }
 
 test "whichever call to the disk fails, a save that leaves the file alone changes only the notice" {
@@ -924,10 +915,10 @@ test "whichever call to the disk fails, a save that leaves the file alone change
   rig.press("l2")
   if each(false, true) { rig.save_but_fail() }
   rig.press("l4")
-  (earlier, file) = (copy rig.app, Fs.files["map.txt"].utf8_lossy())
+  (earlier, file) = (copy rig.app, map_on_disk())
   Fs.failing_calls = [each(0..40)]
   rig.press("s")
-  expect is_only_notified(rig.app, earlier) == (Fs.files["map.txt"] == file)
+  expect is_only_notified(rig.app, earlier) == (map_on_disk() == file)
 }
 
 test "a file that can't be used changes nothing but the notice" {
@@ -1166,15 +1157,14 @@ fn until_blocked(facts: model.Facts, moves: [Text]) -> List<Text> {
 }
 
 fn expect_as_modeled(walk: Walk?, found: score.Score?, world: World, moves: [Text]) {
-  (some(actual), some(figures)) = (walk, found) else panic("it has no such walk or score")
+  (some(actual), some(its_score)) = (walk, found) else panic("it has no such walk or score")
   facts = world.facts()
   expect actual.steps.map(step => step.description) == model.experience(facts, (1, 1), moves).1
   for number, step in actual.steps {
     expect step.candidate_count == count_fitting(facts, moves[..number])
   }
 
-  worst = if figures.worst is :steps(steps) { steps } else { model.never_sure }
-  expect world.score() == (worst, figures.worst_count, figures.alike_count)
+  expect figures(its_score) == world.score()
 }
 
 test "after any edits, a reload gives the model's words, counts and scores" (seed: Int) {
@@ -1210,7 +1200,7 @@ test "after any edits, a reload gives the model's words, counts and scores" (see
 
     expect rig.app.unsaved_landmarks().size == unsaved.size
     expect_up_to_date(rig.app)
-    expect Fs.files["map.txt"] == in_file.file()
+    expect map_on_disk() == in_file.file()
   }
 }
 
@@ -1231,7 +1221,7 @@ test "no landmark leaves my level unless I'm told, whatever I press or edit" (se
   var rng = random.new(seed), rig = Rig.new(closet)
   write_map(closet)
   for key in drawn_keys(edit rng, closet_keys, 30) {
-    var lines = Fs.files["map.txt"].utf8_lossy().lines()[2..].map(line => "{line}\n")
+    var lines = map_on_disk().lines()[2..].map(line => "{line}\n")
     match rng.below(8) {
       0 | 1 => for _ in 0..3 {
         lines.insert(rng.below(lines.size + 1), drawn_line(edit rng))
@@ -1313,7 +1303,7 @@ test "each landmark that I put down or type is one of its own, in the file and i
       else => {}
     }
 
-    expect Fs.files["map.txt"].utf8_lossy() == closet + model.texts(desk.in_file).join("")
+    expect map_on_disk() == closet + model.texts(desk.in_file).join("")
     expect lines_of(rig.app.unsaved_landmarks()) == model.texts(desk.unsaved)
     expect lines_of(rig.app.level.landmarks) == model.texts(desk.saved + desk.unsaved)
   }
