@@ -1,9 +1,21 @@
 // What several test files share: sample maps, the map file on a fake disk, and a score's figures.
+import random
 import system { FakeDisk }
 import ./model { Figures }
 import ./score { Score }
 
 pub const cloister: Str = embed "../levels/cloister.txt"
+pub const open_doors: Text = cloister.replace("door + closed 4", "door + open")
+pub const radio_line = "landmark 14,6 sound 16 radio\n"
+pub const chimes_line = "landmark 8,6 sound 9 wind chimes\n"
+
+// With so few places and kinds, landmarks are often just alike.
+pub const closet = "floor . stone\n|..\n"
+
+// A landmark's line for the closet.
+pub fn drawn_line(edit rng: random.Rng) -> Text {
+  "landmark {1 + rng.below(2)},1 {["sound 9 wind chimes", "floor a rubber mat"][rng.below(2)]}\n"
+}
 
 pub fn disk_with_map(file: Str) -> FakeDisk {
   var disk = FakeDisk.new()

@@ -293,6 +293,18 @@ pub fn experience(facts: Facts, start: Place, moves: [Text]) -> (Place, List<Tex
   (place, noticed)
 }
 
+// How many starts would have given the same words for these moves as 1,1 does.
+pub fn count_fitting(facts: Facts, moves: [Text]) -> Int {
+  noticed = experience(facts, (1, 1), moves).1
+  facts.keys().count(start => experience(facts, start, moves).1 == noticed)
+}
+
+// The moves that a walk from 1,1 can make before its first bump.
+pub fn until_blocked(facts: Facts, moves: [Text]) -> List<Text> {
+  noticed = experience(facts, (1, 1), moves).1
+  moves.first_items((noticed.find("bump") else noticed.size) - 1)
+}
+
 // Walks two players in step, in every direction at once. Returns the first number of steps after
 // which they can be told different things.
 pub fn steps_to_tell_apart(facts: Facts, a: Place, b: Place) -> Size? {

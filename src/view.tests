@@ -1,33 +1,19 @@
-// A Session runs the view with no terminal.
 import random
 import sim
-import system { FakeLog }
-import ./fixtures { cloister, disk_with_map, figures, map_on_disk, write_map }
+import system { FakeDisk, FakeLog }
+import ./fixtures {
+  chimes_line, cloister, closet, drawn_line, figures, open_doors, radio_line, map_on_disk,
+  write_map,
+}
 import ./map_file
 import ./model { World }
+import ./rig {
+  Mishap, Rig, blind_keys, closet_keys, drawn_keys, drawn_map, east, entries, escape,
+  expect_up_to_date, is_only_notified, landmark_keys, north, selection, south, unwrapped, west,
+}
 import ./score
 
-const north = "\x1b[A"
-const south = "\x1b[B"
-const east = "\x1b[C"
-const west = "\x1b[D"
-const escape = "\x1b"
-
-with Fs, Disk, FileInfo, FileControl = disk_with_map(cloister), Log = FakeLog.new()
-
-type Rig { app: App, session: ui.Session }
-
-fn Rig.new(file: Str) -> Rig {
-  Rig { app: App.new(map_file.parse(file)), session: ui.Session.new((80, 24)) }
-}
-
-// Returns the text on the screen after these keys are typed.
-fn Rig.press(edit self, keys: Str) -> ignorable Text {
-  @session.send_keys(keys)
-  @session
-    .render((edit provider) => with ui.View = edit provider { show(edit @app, "map.txt") })
-    .text()
-}
+with Fs, Disk, FileInfo, FileControl = FakeDisk.new(), Log = FakeLog.new()
 
 test "each step gets a description and a count of the places that fit" {
   var rig = Rig.new(cloister)
@@ -106,14 +92,6 @@ fn Rig.places_like(self, here: Int) -> List<Int> {
   List.filled_by(words.size, place => place).filter(place => words[place] == words[here])
 }
 
-// The moves and the words of the walk, which is all that the player has to go on.
-fn Rig.told(self) -> List<(Direction?, Text)> {
-  @app.walk.steps.map(step => (step.direction, step.description))
-}
-
-const blind_keys: List<Text> = [north, east, south, west, "r", "[", "]", "n", "u", "\x1b[5~"]
-const landmark_keys: List<Text> = ["l1", "l2", "l3", "l4", "l5"]
-
 // Types the same keys at both rigs, for as long as their walks sound the same.
 fn expect_same_screens(edit first: Rig, edit second: Rig, keys: [Text]) {
   for key in [Text()] + keys {
@@ -184,10 +162,6 @@ test "and it stays the same as landmarks are added in two copies of a level" (se
   var first = Rig.new(file), second = Rig.new("{file}\nstart {single.columns + 2},1")
   expect_same_screens(edit first, edit second, drawn_keys(edit rng, blind_keys + landmark_keys, 12))
   expect first.told() == second.told()
-}
-
-fn drawn_keys(edit rng: random.Rng, keys: [Text], count: Size) -> List<Text> {
-  List.filled_by(count, _ => keys[rng.below(keys.size)])
 }
 
 test "m shows the walker among the candidates, and hides them again" {
@@ -298,12 +272,6 @@ test "r replays the walk a step at a time, and ends where it was" {
   expect rig.press("") == whole
 }
 
-// How many starts would have given the same words for these moves as 1,1 does.
-fn count_fitting(facts: model.Facts, moves: [Text]) -> Int {
-  noticed = model.experience(facts, (1, 1), moves).1
-  facts.keys().count(start => model.experience(facts, start, moves).1 == noticed)
-}
-
 test "each frame of a replay has the model's words, and its counts with and without the landmark" (
   seed: Int,
 ) {
@@ -332,7 +300,7 @@ test "each frame of a replay has the model's words, and its counts with and with
   var rows = List<Text>()
   for step in 0..=moves.size {
     done = moves[..step]
-    counts = "{count_fitting(earlier, done)}→{count_fitting(now, done)}"
+    counts = "{model.count_fitting(earlier, done)}→{model.count_fitting(now, done)}"
     words = model.experience(now, (1, 1), done).1[step]
     rows.push("│ {step} {done.last() else "start"} {counts} {words} │")
     lines = rig.press("").lines().map(line => line.words().list().join(" "))
@@ -343,14 +311,14 @@ test "each frame of a replay has the model's words, and its counts with and with
 
 test "stepping back or forward draws the map that was there when that step was taken" (seed: Int) {
   var rng = random.new(seed), rig = Rig.new(World.drawn(seed).file())
-  var maps: List<Text> = [rig.press("m").cut_text("╰").0]
+  var maps: List<Text> = [drawn_map(rig.press("m"))]
   for key in drawn_keys(edit rng, [north, east, south, west], 12) {
     screen = rig.press(key)
-    if not screen.contains("Bump.") { maps.push(screen.cut_text("╰").0) }
+    if not screen.contains("Bump.") { maps.push(drawn_map(screen)) }
   }
 
-  for step in reverse 0..maps.size - 1 { expect rig.press("[").cut_text("╰").0 == maps[step] }
-  for step in 1..maps.size { expect rig.press("]").cut_text("╰").0 == maps[step] }
+  for step in reverse 0..maps.size - 1 { expect drawn_map(rig.press("[")) == maps[step] }
+  for step in 1..maps.size { expect drawn_map(rig.press("]")) == maps[step] }
 }
 
 test "a landmark goes where the replay is, and the replay waits while it's chosen" {
@@ -388,16 +356,14 @@ test "s saves each landmark once, and says if it couldn't" {
 test "s doesn't repeat a landmark that a failed save had already written" {
   run_as_written()
   var rig = Rig.new(cloister)
-  Fs.syncs_before_failure = 1  // The new file is in place when its folder's sync fails.
-  expect rig.press("l4s").contains("Not saved")
-  Fs.syncs_before_failure = none
+  rig.press("l4")
+  rig.save_but_fail()
   expect rig.press("s").contains("Saved 1 landmark")
   expect map_on_disk() == "{cloister}landmark 5,6 floor a rubber mat\n"
 }
 
 test "however saves fail, each landmark is in the file once after one succeeds" {
   level = "floor . moss\n|...\n"
-  write_map(level)
   var rig = Rig.new(level)
 
   // A designer may put down the same landmark twice, and then it's in the file twice.
@@ -411,7 +377,6 @@ test "however saves fail, each landmark is in the file once after one succeeds" 
 
 test "and that holds with a reload after each save" {
   level = "floor . moss\n|...\n"
-  write_map(level)
   var rig = Rig.new(level)
   for _ in 0..2 {
     rig.press("l4")
@@ -423,32 +388,6 @@ test "and that holds with a reload after each save" {
   expect rig.app.level.landmarks.size == 2 and rig.app.unsaved_landmarks().is_empty()
   Disk.restart(Sim.below(9))
   expect map_on_disk() == level + "landmark 1,1 floor a rubber mat\n".repeat(2)
-}
-
-// Lets a search try up to this many places, and returns the screen.
-fn Rig.search(edit self, count: Size = 1000) -> ignorable Text {
-  for _ in 0..count {
-    if not @app.is_searching() { break }
-    @session.advance(1ms)
-    @press("")
-  }
-
-  @press("")
-}
-
-// Asks for advice on the landmark that has this key, and waits for it.
-fn Rig.ask(edit self, key: Str) -> ignorable Text {
-  @press("a{key}")
-  @search()
-}
-
-// The lines inside the last panel on the screen.
-fn entries(screen: Str) -> List<Text> {
-  lines = screen.lines()
-  top = lines.find_last_where(line => line.starts_with("╭")) else panic("there's no panel")
-  lines[top..]
-    .filter(line => line.starts_with("│"))
-    .map(line => line.replace("│", "").words().list().join(" "))
 }
 
 test "a shows the confusion map, and offers the landmarks that l does" {
@@ -557,13 +496,6 @@ test "during a search or a list, q quits and the other keys do nothing" {
   }
 }
 
-fn selection(screen: Str) -> Text {
-  entries(screen).first_where(entry => entry.starts_with("◆")) else panic("nothing is selected")
-}
-
-// The title and the rows of the map.
-fn drawn_map(screen: Str) -> Text { (screen.cut_text("╭").1 else "").cut_text("╰").0 }
-
 test "Enter adds the selected landmark, and leaves me and my walk where they were" {
   run_as_written()
   var rig = Rig.new(cloister)
@@ -658,34 +590,8 @@ test "the list and the selected place are in view, however far that is from me" 
   }
 }
 
-const open_doors: Text = cloister.replace("door + closed 4", "door + open")
-const radio = "landmark 14,6 sound 16 radio\n"
-const chimes = "landmark 8,6 sound 9 wind chimes\n"
-
-// Changes the map file, and presses f.
-fn Rig.reload(edit self, file: Str) -> ignorable Text {
-  write_map(file)
-  @press("f")
-}
-
-// The cloister after three steps east, with its confusion map showing.
-fn Rig.walked() -> Rig {
-  var rig = Rig.new(cloister)
-  rig.press("{east.repeat(3)}c")
-  rig
-}
-
 fn counts(walk: Walk?) -> List<Size> {
   (walk else panic("there's no such walk")).steps.map(step => step.candidate_count)
-}
-
-// The screen as one line, so that it doesn't matter where a notice wraps.
-fn unwrapped(screen: Str) -> Text { screen.words().list().join(" ") }
-
-fn is_only_notified(app: App, take earlier: App) -> Bool {
-  var expected = earlier
-  expected.notice = app.notice
-  app == expected
 }
 
 fn expect_open_doors(edit rig: Rig) {
@@ -729,9 +635,10 @@ test "an unsaved landmark is kept, and can be saved after a reload" {
 test "the file's landmarks count as saved, and can be moved or deleted" {
   run_as_written()
   var rig = Rig.walked()
-  expect rig.reload("{cloister}{radio}").contains("Score: worst 2 steps at 16 places, 162 with")
+  expect rig.reload("{cloister}{radio_line}")
+    .contains("Score: worst 2 steps at 16 places, 162 with")
   expect rig.press("u").contains("no unsaved landmark")
-  moved = "{cloister}{radio.replace("14,6", "10,6")}"
+  moved = "{cloister}{radio_line.replace("14,6", "10,6")}"
   expect rig.reload(moved).contains("Score: worst 2 steps at 18 places, 173 with")
   screen = rig.reload(cloister)
   expect screen.contains("Score: worst 10 steps at 8 places, 194 with")
@@ -752,9 +659,9 @@ test "a reload says so if an editor has undone a save" {
 test "a landmark whose place, name or volume I've edited is gone" {
   run_as_written()
   var rig = Rig.walked()
-  expect not unwrapped(rig.reload("{cloister}{radio}")).contains("no longer")
+  expect not unwrapped(rig.reload("{cloister}{radio_line}")).contains("no longer")
   (from, to) = each(("14,6", "10,6"), ("radio", "Radio"), ("16", "15"))
-  screen = unwrapped(rig.reload(cloister + radio.replace(from, to)))
+  screen = unwrapped(rig.reload(cloister + radio_line.replace(from, to)))
   expect screen.contains("The file no longer has radio at 14,6. ")
   expect to != "10,6" or screen.contains("Score: worst 2 steps at 18 places, 173 with")
 }
@@ -774,15 +681,15 @@ test "the three newest that are gone are named, and the whole notice fits beside
 
 test "of two landmarks that are just alike, one can go" {
   run_as_written()
-  var rig = Rig.new("{cloister}{radio}{radio}")
-  expect unwrapped(rig.reload("{cloister}{radio}")).contains("The file no longer has radio. ")
+  var rig = Rig.new("{cloister}{radio_line}{radio_line}")
+  expect unwrapped(rig.reload("{cloister}{radio_line}")).contains("The file no longer has radio. ")
 }
 
 test "my unsaved landmarks come after the file's" {
   run_as_written()
   var rig = Rig.walked()
   rig.press("l4")
-  screen = rig.reload("{cloister}{radio}")
+  screen = rig.reload("{cloister}{radio_line}")
   expect screen.contains("Score: worst 2 steps at 12 places, 161 with")
   expect screen.contains("newest landmark: worst 2 steps at 16 places, 162 with")
   expect rig.app.unsaved_landmarks().map(landmark => landmark.feature) == [:floor("a rubber mat")]
@@ -796,9 +703,8 @@ test "my unsaved landmarks come after the file's" {
 test "a reload doesn't repeat a landmark that a failed save had already written" {
   run_as_written()
   var rig = Rig.new(cloister)
-  Fs.syncs_before_failure = 1
-  expect rig.press("l4s").contains("Not saved")
-  Fs.syncs_before_failure = none
+  rig.press("l4")
+  rig.save_but_fail()
   rig.press(each("l1f", "fl1f"))
   expect rig.app.level.landmarks.size == 2 and rig.press("s").contains("Saved 2 landmarks")
   expect map_on_disk()
@@ -817,34 +723,12 @@ test "s adds a line of its own after one just like it that I typed" {
   run_as_written()
   var rig = Rig.walked()
   rig.press("l2")
-  write_map("{cloister}{chimes}")
+  write_map("{cloister}{chimes_line}")
   expect rig.press("s").contains("Saved 1 landmark")
-  expect map_on_disk() == "{cloister}{chimes}{chimes}"
-  screen = unwrapped(rig.reload("{cloister}{chimes.replace("8,6", "16,6")}{chimes}"))
+  expect map_on_disk() == "{cloister}{chimes_line}{chimes_line}"
+  screen = unwrapped(rig.reload("{cloister}{chimes_line.replace("8,6", "16,6")}{chimes_line}"))
   expect screen.contains("Score: worst 7 steps at 8 places, 185 with")
   expect not screen.contains("no longer")
-}
-
-// The ways that a save can fail or be refused before it has touched the file.
-type Mishap = missing | redrawn | denied | disk_full | first_sync_fails
-
-// Presses s during the mishap, and then puts everything right again.
-fn Rig.save_in_vain(edit self, mishap: Mishap) {
-  (file, free_bytes) = (map_on_disk(), Fs.free_bytes)
-  match mishap {
-    :missing => _ = Fs.files.swap_remove("map.txt")
-    :redrawn => write_map("floor . moss\n|.")
-    :denied => Fs.denied = ["map.txt"]
-    :disk_full => Fs.free_bytes = 0
-    :first_sync_fails => Fs.syncs_before_failure = 0
-  }
-
-  expect @press("s").contains("Not saved")
-  Fs.denied = []
-  Fs.free_bytes = free_bytes
-  Fs.syncs_before_failure = none
-  if mishap is :missing | :redrawn { write_map(file) }
-  expect map_on_disk() == file
 }
 
 test "after a save that wrote nothing, a line that I type is still a landmark of its own" {
@@ -852,18 +736,11 @@ test "after a save that wrote nothing, a line that I type is still a landmark of
   var rig = Rig.walked()
   rig.press("l2")
   rig.save_in_vain(each(Mishap.all))
-  screen = rig.reload("{cloister}{chimes}")
+  screen = rig.reload("{cloister}{chimes_line}")
   expect screen.contains("Score: worst 5 steps at 8 places, 180 with")
   expect screen.contains("newest landmark: worst 5 steps at 8 places, 180 with")
   expect rig.press("u").contains("Score: worst 5 steps at 8 places, 180 with")
   expect rig.press("c").contains("wind chimes loud here")
-}
-
-// The new file is in place when its folder's sync fails.
-fn Rig.save_but_fail(edit self) {
-  Fs.syncs_before_failure = 1
-  expect @press("s").contains("Not saved")
-  Fs.syncs_before_failure = none
 }
 
 test "and no line is taken for a landmark that wasn't in the save that failed" {
@@ -881,9 +758,9 @@ test "a failed save's line isn't repeated, wherever in the file it has ended up"
   run_as_written()
   clock = "landmark 8,6 sound 4 ticking clock\n"
   (at_first, keys, edited) = each(
-    ("", "l2l1", chimes + clock),  // The clock is taken away below, which leaves its line.
-    ("", "l2", chimes + radio),    // I type a line after it.
-    (radio, "l2", chimes),         // I delete a line before it.
+    ("", "l2l1", chimes_line + clock),     // The clock is taken away below, which leaves its line.
+    ("", "l2", chimes_line + radio_line),  // I type a line after it.
+    (radio_line, "l2", chimes_line),       // I delete a line before it.
   )
 
   var rig = Rig.walked()
@@ -899,19 +776,18 @@ test "a failed save's line isn't repeated, wherever in the file it has ended up"
 test "but it's added again if it's gone, even beside one just like it that I typed before" {
   run_as_written()
   var rig = Rig.walked()
-  older = cloister + each("", chimes)
+  older = cloister + each("", chimes_line)
   write_map(older)
   rig.press("l2")
   rig.save_but_fail()
   write_map(older)
   expect rig.press(each("s", "fs")).contains("Saved 1 landmark")
-  expect map_on_disk() == older + chimes
+  expect map_on_disk() == older + chimes_line
 }
 
 test "whichever call to the disk fails, a save that leaves the file alone changes only the notice" {
   run_as_written()
   var rig = Rig.new(closet)
-  write_map(closet)
   rig.press("l2")
   if each(false, true) { rig.save_but_fail() }
   rig.press("l4")
@@ -1012,7 +888,6 @@ test "after a reload, Was is withheld unless the newest landmark was put down on
   )
 
   var rig = Rig.new(file)
-  write_map(file)
   rig.press(keys)
   rig.reload(file + added)
   expect rig.press(if keys == "l1" { "u" } else { "" }).contains(shown)
@@ -1150,18 +1025,12 @@ test "whenever the screen says to press a key, that key does what it says" (seed
   }
 }
 
-// The moves that a walk from 1,1 can make before its first bump.
-fn until_blocked(facts: model.Facts, moves: [Text]) -> List<Text> {
-  noticed = model.experience(facts, (1, 1), moves).1
-  moves.first_items((noticed.find("bump") else noticed.size) - 1)
-}
-
 fn expect_as_modeled(walk: Walk?, found: score.Score?, world: World, moves: [Text]) {
   (some(actual), some(its_score)) = (walk, found) else panic("it has no such walk or score")
   facts = world.facts()
   expect actual.steps.map(step => step.description) == model.experience(facts, (1, 1), moves).1
   for number, step in actual.steps {
-    expect step.candidate_count == count_fitting(facts, moves[..number])
+    expect step.candidate_count == model.count_fitting(facts, moves[..number])
   }
 
   expect figures(its_score) == world.score()
@@ -1177,7 +1046,7 @@ test "after any edits, a reload gives the model's words, counts and scores" (see
     for _ in 0..4 {
       way = rng.below(4)
       rig.press([north, east, south, west][way])
-      moves = until_blocked(facts, moves + [model.compass[way].0])
+      moves = model.until_blocked(facts, moves + [model.compass[way].0])
       if rng.below(5) == 0 {
         rig.press("l2")
         unsaved.push((model.experience(facts, (1, 1), moves).0, :sound("wind chimes", 9)))
@@ -1189,7 +1058,7 @@ test "after any edits, a reload gives the model's words, counts and scores" (see
     is_usable = unsaved.all(landmark => in_file.can_stand(landmark.0))
     expect screen.contains(if is_usable { "Map reloaded." } else { "Not reloaded: " })
     if is_usable { loaded = in_file }
-    moves = until_blocked(loaded.facts(), moves)
+    moves = model.until_blocked(loaded.facts(), moves)
     if rng.below(3) == 0 and unsaved.pop() is not none { rig.press("u") }
 
     var world = World { ..loaded, landmarks: loaded.landmarks + unsaved }
@@ -1204,14 +1073,6 @@ test "after any edits, a reload gives the model's words, counts and scores" (see
   }
 }
 
-// With so few places and kinds, landmarks are often just alike.
-const closet = "floor . stone\n|..\n"
-const closet_keys: List<Text> = [east, west, "l2", "l2", "l4", "l4", "u", "s", "s", "f", "f", "m"]
-
-fn drawn_line(edit rng: random.Rng) -> Text {
-  "landmark {1 + rng.below(2)},1 {["sound 9 wind chimes", "floor a rubber mat"][rng.below(2)]}\n"
-}
-
 fn names(landmarks: [level.Landmark]) -> List<Text> {
   landmarks.map(landmark => "{landmark.feature.label()} at {landmark.cell}")
 }
@@ -1219,7 +1080,6 @@ fn names(landmarks: [level.Landmark]) -> List<Text> {
 test "no landmark leaves my level unless I'm told, whatever I press or edit" (seed: Int) {
   run_as_written()
   var rng = random.new(seed), rig = Rig.new(closet)
-  write_map(closet)
   for key in drawn_keys(edit rng, closet_keys, 30) {
     var lines = map_on_disk().lines()[2..].map(line => "{line}\n")
     match rng.below(8) {
@@ -1326,13 +1186,4 @@ test "any keys can be pressed, on a screen of any size" (choices: List<u8>, colu
     rig.press("")
     expect_up_to_date(rig.app)
   }
-}
-
-// Nothing that the app keeps may differ from what its level and its walk's moves would give afresh.
-fn expect_up_to_date(app: App) {
-  var fresh = App.new(level.Level { ..app.level.value, start: app.walk.steps[0].cell })
-  for direction in app.walk.steps.filter_map(step => step.direction) { fresh.go(direction) }
-  expect app.walk == fresh.walk and app.before == fresh.before and app.survey == fresh.survey
-  expect app.score_before() == fresh.score_before()
-  expect app.shown() == fresh.walk.steps[..app.shown().size]
 }
