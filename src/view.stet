@@ -13,7 +13,7 @@ import ./walk { Step, Walk }
 
 // The map leaves room for its own border and for the last step or two of the log.
 const rows_beside_map = 8
-const replay_pace = 700ms
+pub const replay_pace = 700ms
 const max_gone_named = 3
 
 const help: List<List<(Text, Text)>> = [

@@ -2,16 +2,15 @@ import random
 import sim
 import system { FakeDisk, FakeLog }
 import ./fixtures {
-  chimes_line, cloister, closet, drawn_line, figures, open_doors, radio_line, map_on_disk,
+  chimes_line, cloister, closet, drawn_line, figures, map_on_disk, open_doors, radio_line,
   write_map,
 }
-import ./map_file
 import ./model { World }
 import ./rig {
   Mishap, Rig, blind_keys, closet_keys, drawn_keys, drawn_map, east, entries, escape,
   expect_up_to_date, is_only_notified, landmark_keys, north, selection, south, unwrapped, west,
 }
-import ./score
+import ./score { Score }
 
 with Fs, Disk, FileInfo, FileControl = FakeDisk.new(), Log = FakeLog.new()
 
@@ -43,125 +42,6 @@ test "n forgets the walk, and d starts one anywhere" {
   expect rig.app.walk.last().cell.column == 4
   rig.press("{east}d")
   expect rig.app.walk.steps.size == 1
-}
-
-test "with the map hidden, two walks that sound alike look the same" {
-  var first = Rig.new(cloister), second = Rig.new(cloister.replace("start 5,6", "start 9,6"))
-  for key in ["", east, east, north, north, west, "[", "]", "r", west, west, "n"] {
-    expect first.press(key) == second.press(key)
-  }
-}
-
-test "with the map hidden, w says nothing that would tell the candidates apart" {
-  var rig = Rig.new(cloister), screens = Map<Text, Text>()
-  for _ in 0..rig.app.survey.worst.size {
-    screen = rig.press("w")
-    expect screens.get_or_insert(rig.app.walk.last().description, screen) == screen
-  }
-}
-
-test "Was is withheld while it would tell the candidates apart" {
-  // Without the second mat, the first has no look-alike.
-  (start, counts) = each((3, "1→2"), (6, "5→2"))
-  var rig = Rig.new(
-    "floor . moss\n|........\nstart {start},1\nlandmark 3,1 floor mat\nlandmark 6,1 floor mat"
-  )
-
-  expect rig.press("").contains("?→2") and rig.press("").contains("Was: hidden, since")
-  expect rig.press("m").contains(counts)
-  expect rig.press("m{east}").contains("?→2")
-  expect rig.press(east).contains(counts) and not rig.press("").contains("?→")
-}
-
-test "but it's shown for a landmark that was put down on this walk" {
-  var rig = Rig.new("floor . moss\n|........\nstart 6,1\nlandmark 3,1 floor a rubber mat")
-  expect rig.press("l4").contains("5→2")
-  expect rig.press("l1u").contains("5→2")
-  expect rig.press("n").contains("?→2")
-  expect rig.press("ul4").contains("5→2")
-}
-
-// `choice` is the position of the place that `d` picks, among all the places.
-fn Rig.drop_at(edit self, choice: Int) {
-  Random.below.answer_next(choice)
-  @press("d")
-}
-
-fn Rig.places_like(self, here: Int) -> List<Int> {
-  words = @app.walk.descriptions.values()
-  List.filled_by(words.size, place => place).filter(place => words[place] == words[here])
-}
-
-// Types the same keys at both rigs, for as long as their walks sound the same.
-fn expect_same_screens(edit first: Rig, edit second: Rig, keys: [Text]) {
-  for key in [Text()] + keys {
-    first.session.advance(replay_pace / 2)
-    second.session.advance(replay_pace / 2)
-    screens = (first.press(key), second.press(key))
-    if first.told() != second.told() { return }
-    expect screens.0 == screens.1
-  }
-}
-
-test "with the map hidden, the screen is the same from any two places that sound alike" (
-  seed: Int,
-) {
-  var rng = random.new(seed)
-  single = World.drawn(seed, max_columns: 5, max_rows: 3)
-  file = if rng.below(2) == 0 { single.doubled().file() } else { World.drawn(seed).file() }
-  var first = Rig.new(file), second = Rig.new(file)
-
-  // Both put down the same landmarks on an earlier walk.
-  earlier = drawn_keys(edit rng, blind_keys + landmark_keys, 6).join("")
-  first.press(earlier)
-  second.press(earlier)
-
-  if rng.below(2) == 0 {
-    here = rng.below(first.app.walk.descriptions.size)
-    alike = first.places_like(here)
-    first.drop_at(here)
-    second.drop_at(alike[rng.below(alike.size)])
-  } else {
-    first.press("w")
-    second.press("ww")
-  }
-
-  expect_same_screens(edit first, edit second, drawn_keys(edit rng, blind_keys, 10))
-}
-
-test "and d and w show one screen for all the places that sound alike" (seed: Int) {
-  var rng = random.new(seed)
-  var rig = Rig.new(World.drawn(seed, max_columns: 7, max_rows: 3).file())
-  place_count = rig.app.walk.descriptions.size
-
-  // Landmarks of one kind, at places that sound alike, make look-alikes that weren't so before.
-  kind = landmark_keys[rng.below(landmark_keys.size)]
-  alike = rig.places_like(rng.below(place_count))
-  for _ in 0..rng.below(4) {
-    rig.drop_at(alike[rng.below(alike.size)])
-    rig.press(kind)
-  }
-
-  var dropped = Map<Text, Text>(), visited = Map<Text, Text>()
-  for place in 0..place_count {
-    rig.drop_at(place)
-    screen = rig.press("")
-    expect dropped.get_or_insert(rig.app.walk.last().description, screen) == screen
-  }
-
-  for _ in 0..rig.app.survey.worst.size {
-    screen = rig.press("w")
-    expect visited.get_or_insert(rig.app.walk.last().description, screen) == screen
-  }
-}
-
-test "and it stays the same as landmarks are added in two copies of a level" (seed: Int) {
-  var rng = random.new(seed)
-  single = World { ..World.drawn(seed, max_columns: 5, max_rows: 3), landmarks: [] }
-  file = single.doubled().file()
-  var first = Rig.new(file), second = Rig.new("{file}\nstart {single.columns + 2},1")
-  expect_same_screens(edit first, edit second, drawn_keys(edit rng, blind_keys + landmark_keys, 12))
-  expect first.told() == second.told()
 }
 
 test "m shows the walker among the candidates, and hides them again" {
@@ -871,54 +751,6 @@ test "the map stays shown or hidden, and w begins again at the worst place" {
   expect rig.press("fw") == screen
 }
 
-test "after a reload, Was is withheld unless the newest landmark was put down on this walk" {
-  run_as_written()
-  file = "floor . moss\n|........\nstart 6,1\nlandmark 3,1 floor a rubber mat\n"
-  (mat, clock) = ("landmark 6,1 floor a rubber mat\n", "landmark 1,1 sound 1 clock\n")
-  (keys, added, shown) = each(
-    ("", mat, "?→2"),
-    ("l4", "", "5→2"),
-    ("l4", clock, "5→2"),
-    ("l4n", "", "?→2"),
-    ("l4s", mat, "5→2"),
-    ("l4s", clock + mat, "5→2"),
-    ("l4sn", mat, "?→2"),
-    ("l1s", mat, "?→2"),
-    ("l1", mat, "?→2"),
-  )
-
-  var rig = Rig.new(file)
-  rig.press(keys)
-  rig.reload(file + added)
-  expect rig.press(if keys == "l1" { "u" } else { "" }).contains(shown)
-}
-
-test "with the map hidden, a reload looks the same from any two places that sound alike" (
-  seed: Int,
-) {
-  run_as_written()
-  var rng = random.new(seed)
-  single = World.drawn(seed, max_columns: 5, max_rows: 3)
-  file = single.doubled().file()
-  var first = Rig.new(file), second = Rig.new(file)
-  here = rng.below(first.app.walk.descriptions.size)
-  alike = first.places_like(here)
-  first.drop_at(here)
-  second.drop_at(alike[rng.below(alike.size)])
-  expect_same_screens(edit first, edit second, drawn_keys(edit rng, blind_keys, 5))
-
-  // Which walk's start has been walled up is there to be seen, since that walk begins anew.
-  edited = single.edited(edit rng).doubled()
-  starts = [first.app.walk.steps[0].cell, second.app.walk.steps[0].cell]
-  if first.told() != second.told()
-      or not starts.all(cell => edited.can_stand((cell.column, cell.row))) {
-    return
-  }
-
-  write_map(edited.file())
-  expect_same_screens(edit first, edit second, ["f"] + drawn_keys(edit rng, blind_keys, 5))
-}
-
 test "a walk ends before a step that's blocked now, or begins anew if its start is" {
   run_as_written()
   var rig = Rig.new("floor . stone\nstart 2,1\n|......")
@@ -1025,7 +857,7 @@ test "whenever the screen says to press a key, that key does what it says" (seed
   }
 }
 
-fn expect_as_modeled(walk: Walk?, found: score.Score?, world: World, moves: [Text]) {
+fn expect_as_modeled(walk: Walk?, found: Score?, world: World, moves: [Text]) {
   (some(actual), some(its_score)) = (walk, found) else panic("it has no such walk or score")
   facts = world.facts()
   expect actual.steps.map(step => step.description) == model.experience(facts, (1, 1), moves).1
@@ -1073,7 +905,7 @@ test "after any edits, a reload gives the model's words, counts and scores" (see
   }
 }
 
-fn names(landmarks: [level.Landmark]) -> List<Text> {
+fn names(landmarks: [Landmark]) -> List<Text> {
   landmarks.map(landmark => "{landmark.feature.label()} at {landmark.cell}")
 }
 
@@ -1112,7 +944,7 @@ test "no landmark leaves my level unless I'm told, whatever I press or edit" (se
   }
 }
 
-fn lines_of(landmarks: [level.Landmark]) -> List<Text> {
+fn lines_of(landmarks: [Landmark]) -> List<Text> {
   landmarks.map(landmark => "{map_file.landmark_line(landmark)}\n")
 }
 
