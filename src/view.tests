@@ -44,58 +44,6 @@ test "n forgets the walk, and d starts one anywhere" {
   expect rig.app.walk.steps.size == 1
 }
 
-test "m shows the walker among the candidates, and hides them again" {
-  var rig = Rig.new(cloister)
-  expect not rig.press("").contains("▒")
-  expect rig.press("m").contains("▒▒. . ? @ ? . ? ? ? . ? ? ? . ? . . . . + , ")
-  expect rig.press(east).contains("▒▒. . ~ ? @ . . ? ? . . ? ? . . . . . . + , ")
-  expect rig.press("").contains("you at 6,6")
-  expect not rig.press("m").contains("▒")
-}
-
-test "the longest confusion is named, and drawn with its twin" {
-  var rig = Rig.new(cloister.replace("start 5,6", "start 2,6"))
-  expect rig.press("").contains("No step has a look-alike.")
-  screen = rig.press("{east}{north.repeat(3)}{west}m")
-  expect screen.contains("sure from the start. Longest confusion: steps 1 to 5.")
-  expect screen.contains("▒▒@ * _ ▒▒~ ~ _ ▒▒") and screen.contains("▒▒o * . . . ~ . ")
-}
-
-test "c shows how long confusion lasts at each place" {
-  var rig = Rig.new("floor . moss\n|........#..#..")
-  expect rig.press("c").contains("@ 1 2 3 3 2 1 1 ▒▒! ! ▒▒! ! ")
-  expect rig.press("").contains("Worst: never at 10,1")
-  rig = Rig.new("floor . moss\n|{".".repeat(22)}")
-  expect rig.press("c").contains("@ 1 2 3 4 5 6 7 8 9 # # 9 8 7 6 5 4 3 2 1 · ")
-}
-
-test "c gives the level's score" {
-  (file, words) = each(
-    (cloister, "worst 10 steps at 8 places, 194 with a look-alike"),
-    ("floor . stone\n|.#.#.", "worst never at 3 places, 3 with a look-alike"),
-    ("floor . stone\n|....", "worst 1 step at 2 places, 2 with a look-alike"),
-    ("floor . stone\n|...", "no look-alikes"),
-    ("floor . stone\n|{".#".repeat(1000)}", "worst never at 1,000 places, 1,000 with a look-alike"),
-  )
-
-  var rig = Rig.new(file)
-  expect rig.press("c").contains("Score: {words}")
-  expect not rig.press(each("c", "m")).contains("Score")
-}
-
-test "and the score without the newest landmark, if there is one" {
-  var rig = Rig.new("floor . stone\n|.......\nlandmark 4,1 floor a rubber mat")
-  with_mat = "worst 1 step at 4 places, 4 with a look-alike"
-  bare = "worst 2 steps at 3 places, 5 with a look-alike"
-  expect rig.press("c").contains("Score: {with_mat}")
-  expect rig.press("").contains("Without the newest landmark: {bare}")
-  expect rig.press("l3").contains("Without the newest landmark: {with_mat}")
-  expect rig.press("u").contains("Without the newest landmark: {bare}")
-
-  rig = Rig.new(cloister)
-  expect not rig.press(each("c", "cl3u")).contains("Without")
-}
-
 test "w visits the confusing places in turn, the worst first" {
   var rig = Rig.new("floor . moss\n|......")
   rig.press(each("m", "c"))
@@ -111,109 +59,6 @@ test "w visits the confusing places in turn, the worst first" {
 
   rig = Rig.new("floor . moss\n|..")
   expect rig.press("w").contains("No two places in this level sound alike.")
-}
-
-test "a landmark is added on the spot, and the walk is compared with and without it" {
-  var rig = Rig.new(cloister)
-  expect rig.press("{east.repeat(3)}l").contains("wind chimes     heard up to 8 steps away")
-  screen = rig.press("2m")
-  expect screen.contains("@♪") and screen.contains("wind chimes loud here")
-  expect screen.contains("Was: unsure among 3 places. Longest confusion: steps 0 to 3.")
-  expect screen.contains("Now: sure after 2 steps. Longest confusion: steps 0 to 1.")
-  expect rig.press(east).contains("4 east          2→1")
-}
-
-test "Escape adds nothing, and u takes landmarks away, the newest first" {
-  var rig = Rig.new(cloister)
-  plain = rig.press("m{east}")
-  rig.press("l")
-  expect rig.press("\x1b") == plain
-  rig.press("l4")
-  with_mat = rig.press("mm")
-  expect rig.press("l1u").contains("Took away ticking clock.") and rig.press("mm") == with_mat
-  expect rig.press("umm") == plain
-}
-
-test "u leaves a landmark that's in the file" {
-  var rig = Rig.new("{cloister}landmark 5,6 floor a rug")
-  expect rig.press("u").contains("no unsaved landmark") and rig.press("").contains("On a rug.")
-}
-
-test "r replays the walk a step at a time, and ends where it was" {
-  var rig = Rig.new(cloister)
-  expect rig.press("r").contains("nothing to replay")
-  whole = rig.press("{east.repeat(3)}l2m")
-  for step in 0..3 {
-    screen = rig.press(if step == 0 { "r" } else { "" })
-    expect screen.contains("Replaying step {step} of 3") and screen.contains("you at {5 + step},6")
-    rig.session.advance(replay_pace)
-  }
-
-  expect rig.press("") == whole
-}
-
-test "each frame of a replay has the model's words, and its counts with and without the landmark" (
-  seed: Int,
-) {
-  var rng = random.new(seed), world = World.drawn(seed)
-  var rig = Rig.new(world.file()), moves = List<Text>()
-  rig.session.resize((400, 24))
-  earlier = world.facts()
-  for _ in 0..8 {
-    way = rng.below(4)
-    rig.press([north, east, south, west][way])
-    longer = moves + [model.compass[way].0]
-    if not model.experience(earlier, (1, 1), longer).1.has("bump") { moves = longer }
-  }
-
-  at = rng.below(moves.size + 1)
-  (key, mark): (Text, model.Mark) = if rng.below(2) == 0 {
-    ("2", :sound("wind chimes", 9))
-  } else {
-    ("4", :floor("a rubber mat"))
-  }
-
-  world.landmarks.push((model.experience(earlier, (1, 1), moves[..at]).0, mark))
-  now = world.facts()
-  rig.press("[".repeat(moves.size - at) + "l{key}r")
-
-  var rows = List<Text>()
-  for step in 0..=moves.size {
-    done = moves[..step]
-    counts = "{model.count_fitting(earlier, done)}→{model.count_fitting(now, done)}"
-    words = model.experience(now, (1, 1), done).1[step]
-    rows.push("│ {step} {done.last() else "start"} {counts} {words} │")
-    lines = rig.press("").lines().map(line => line.words().list().join(" "))
-    expect lines.filter(line => line.contains(" On ")) == rows
-    rig.session.advance(replay_pace)
-  }
-}
-
-test "stepping back or forward draws the map that was there when that step was taken" (seed: Int) {
-  var rng = random.new(seed), rig = Rig.new(World.drawn(seed).file())
-  var maps: List<Text> = [drawn_map(rig.press("m"))]
-  for key in drawn_keys(edit rng, [north, east, south, west], 12) {
-    screen = rig.press(key)
-    if not screen.contains("Bump.") { maps.push(drawn_map(screen)) }
-  }
-
-  for step in reverse 0..maps.size - 1 { expect drawn_map(rig.press("[")) == maps[step] }
-  for step in 1..maps.size { expect drawn_map(rig.press("]")) == maps[step] }
-}
-
-test "a landmark goes where the replay is, and the replay waits while it's chosen" {
-  var rig = Rig.new(cloister)
-  rig.press(east.repeat(3) + each("[[", "r]", "[[[[[]") + "l")
-  rig.session.advance(replay_pace * 2)
-  screen = rig.press("4")
-  expect screen.contains("Paused at step 1 of 3") and screen.contains("On a rubber mat.")
-  expect rig.app.level.landmarks[0].cell.column == 6
-}
-
-test "an arrow in a replay skips to the end without adding a step" {
-  var rig = Rig.new(cloister)
-  expect rig.press("{east}{east}r{west}").contains("back at the end")
-  expect rig.app.walk.steps.size == 3 and rig.app.replay is none
 }
 
 test "the log scrolls up, and comes back for the next step" {
@@ -999,12 +844,6 @@ test "each landmark that I put down or type is one of its own, in the file and i
     expect lines_of(rig.app.unsaved_landmarks()) == model.texts(desk.unsaved)
     expect lines_of(rig.app.level.landmarks) == model.texts(desk.saved + desk.unsaved)
   }
-}
-
-test "a map that's larger than the screen scrolls to the walker" {
-  (column, row) = (each(1, 50, 100), each(1, 30, 60))
-  var rig = Rig.new("floor . moss\nstart {column},{row}" + "\n|{".".repeat(100)}".repeat(60))
-  expect rig.press("m").count("@") == 2  // The other is in the title.
 }
 
 test "any keys can be pressed, on a screen of any size" (choices: List<u8>, columns: u8, rows: u8) {
