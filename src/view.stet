@@ -38,7 +38,7 @@ const help: List<List<(Text, Text)>> = [
   ],
 ]
 
-const landmark_choices: List<(Char, Feature)> = [
+pub const landmark_choices: List<(Char, Feature)> = [
   ('1', :sound(Sound { name: "ticking clock", volume: 4 })),
   ('2', :sound(Sound { name: "wind chimes", volume: 9 })),
   ('3', :sound(Sound { name: "radio", volume: 16 })),
