@@ -1,11 +1,15 @@
+// Writing landmarks to the map file, and then what s does. See also save_in_doubt.tests.
 import random
 import sim
 import system { FakeLog }
 import tasks
-import ./fixtures { disk_with_map, map_on_disk, write_map }
+import ./fixtures {
+  chimes_line, cloister, closet, disk_with_map, drawn_line, map_on_disk, write_map,
+}
 import ./grid { Cell }
 import ./level { Feature, Sound }
 import ./model { World }
+import ./rig { Mishap, Rig, closet_keys, drawn_keys, is_only_notified, unwrapped }
 
 const original = "# Mine\nfloor . moss\n|...\n"
 const mat = Landmark { cell: Cell { column: 1, row: 1 }, feature: :floor("a rubber mat") }
@@ -116,4 +120,107 @@ test "a crash or a failing disk leaves the old map, with whole landmarks or none
 
   Disk.restart(Sim.below(9))
   expect map_on_disk().replace("landmark 1,1 floor a rubber mat\n", "") == original
+}
+
+test "s saves each landmark once, and says if it couldn't" {
+  run_as_written()
+  var rig = Rig.new(cloister)
+  expect rig.press("l4s").contains("Saved 1 landmark")
+    and rig.press("s").contains("no new landmark")
+  expect map_on_disk() == "{cloister}landmark 5,6 floor a rubber mat\n"
+  Fs.free_bytes = 0
+  expect rig.press("l1s").contains("Not saved") and rig.app.unsaved_landmarks().size == 1
+}
+
+test "s adds a line of its own after one just like it that I typed" {
+  run_as_written()
+  var rig = Rig.walked()
+  rig.press("l2")
+  write_map("{cloister}{chimes_line}")
+  expect rig.press("s").contains("Saved 1 landmark")
+  expect map_on_disk() == "{cloister}{chimes_line}{chimes_line}"
+  screen = unwrapped(rig.reload("{cloister}{chimes_line.replace("8,6", "16,6")}{chimes_line}"))
+  expect screen.contains("Score: worst 7 steps at 8 places, 185 with")
+  expect not screen.contains("no longer")
+}
+
+test "after a save that wrote nothing, a line that I type is still a landmark of its own" {
+  run_as_written()
+  var rig = Rig.walked()
+  rig.press("l2")
+  rig.save_in_vain(each(Mishap.all))
+  screen = rig.reload("{cloister}{chimes_line}")
+  expect screen.contains("Score: worst 5 steps at 8 places, 180 with")
+  expect screen.contains("newest landmark: worst 5 steps at 8 places, 180 with")
+  expect rig.press("u").contains("Score: worst 5 steps at 8 places, 180 with")
+  expect rig.press("c").contains("wind chimes loud here")
+}
+
+test "whichever call to the disk fails, a save that leaves the file alone changes only the notice" {
+  run_as_written()
+  var rig = Rig.new(closet)
+  rig.press("l2")
+  if each(false, true) { rig.save_but_fail() }
+  rig.press("l4")
+  (earlier, file) = (copy rig.app, map_on_disk())
+  Fs.failing_calls = [each(0..40)]
+  rig.press("s")
+  expect is_only_notified(rig.app, earlier) == (map_on_disk() == file)
+}
+
+fn lines_of(landmarks: [Landmark]) -> List<Text> {
+  landmarks.map(landmark => "{map_file.landmark_line(landmark)}\n")
+}
+
+test "each landmark that I put down or type is one of its own, in the file and in the level" (
+  seed: Int,
+) {
+  run_as_written()
+  var rng = random.new(seed), rig = Rig.new(closet), desk = model.Desk {}
+  for turn, key in drawn_keys(edit rng, closet_keys, 30) {
+    match rng.below(6) {
+      0 | 1 => {
+        at = if rng.below(2) == 0 { desk.in_file.size } else { rng.below(desk.in_file.size + 1) }
+        desk.in_file.insert(at, model.Line { text: drawn_line(edit rng), number: -1 - turn })
+      }
+      2 if not desk.in_file.is_empty() => {
+        // No program could tell which of two such lines has gone, which is README.md's limit.
+        at = rng.below(desk.in_file.size)
+        if not desk.is_in_doubt(desk.in_file[at]) { _ = desk.in_file.remove(at) }
+      }
+      else => {}
+    }
+
+    write_map(closet + model.texts(desk.in_file).join(""))
+    if desk.unsaved.any(line => not desk.in_file.has(line)) {
+      match rng.below(4) {
+        // The model isn't told, since this must make no difference.
+        0 => rig.save_in_vain(Mishap.all[rng.below(Mishap.all.size)])
+        1 => {
+          rig.save_but_fail()
+          desk.write()
+        }
+        else => {}
+      }
+    }
+
+    rig.press(key)
+    match key {
+      "l2" | "l4" => {
+        feature = if key == "l2" { "sound 9 wind chimes" } else { "floor a rubber mat" }
+        desk.unsaved.push(model.Line {
+          text: "landmark {rig.app.here()} {feature}\n",
+          number: turn,
+        })
+      }
+      "u" => _ = desk.unsaved.pop()
+      "s" => desk.save()
+      "f" => desk.reload()
+      else => {}
+    }
+
+    expect map_on_disk() == closet + model.texts(desk.in_file).join("")
+    expect lines_of(rig.app.unsaved_landmarks()) == model.texts(desk.unsaved)
+    expect lines_of(rig.app.level.landmarks) == model.texts(desk.saved + desk.unsaved)
+  }
 }

@@ -1,14 +1,12 @@
 import random
-import sim
 import system { FakeDisk, FakeLog }
 import ./fixtures {
-  chimes_line, cloister, closet, drawn_line, figures, map_on_disk, open_doors, radio_line,
-  write_map,
+  cloister, closet, drawn_line, figures, map_on_disk, open_doors, radio_line, write_map,
 }
 import ./model { World }
 import ./rig {
-  Mishap, Rig, closet_keys, drawn_keys, east, escape, expect_up_to_date, is_only_notified, north,
-  selection, south, unwrapped, west,
+  Rig, closet_keys, drawn_keys, east, escape, expect_up_to_date, is_only_notified, north, selection,
+  south, unwrapped, west,
 }
 import ./score { Score }
 
@@ -66,53 +64,6 @@ test "the log scrolls up, and comes back for the next step" {
   expect not rig.press((east + west).repeat(15)).contains("0 start")
   expect rig.press("\x1b[5~\x1b[5~").contains("0 start")
   expect rig.press(east).contains("31 east")
-}
-
-test "s saves each landmark once, and says if it couldn't" {
-  run_as_written()
-  var rig = Rig.new(cloister)
-  expect rig.press("l4s").contains("Saved 1 landmark")
-    and rig.press("s").contains("no new landmark")
-  expect map_on_disk() == "{cloister}landmark 5,6 floor a rubber mat\n"
-  Fs.free_bytes = 0
-  expect rig.press("l1s").contains("Not saved") and rig.app.unsaved_landmarks().size == 1
-}
-
-test "s doesn't repeat a landmark that a failed save had already written" {
-  run_as_written()
-  var rig = Rig.new(cloister)
-  rig.press("l4")
-  rig.save_but_fail()
-  expect rig.press("s").contains("Saved 1 landmark")
-  expect map_on_disk() == "{cloister}landmark 5,6 floor a rubber mat\n"
-}
-
-test "however saves fail, each landmark is in the file once after one succeeds" {
-  level = "floor . moss\n|...\n"
-  var rig = Rig.new(level)
-
-  // A designer may put down the same landmark twice, and then it's in the file twice.
-  (key, feature) = each(("4", "floor a rubber mat"), ("1", "sound 4 ticking clock"))
-  _ = simulate(() => rig.press("l4sl{key}s"))
-  rig.press("s")
-  expect rig.app.unsaved_landmarks().is_empty()
-  Disk.restart(Sim.below(9))
-  expect map_on_disk() == "{level}landmark 1,1 floor a rubber mat\nlandmark 1,1 {feature}\n"
-}
-
-test "and that holds with a reload after each save" {
-  level = "floor . moss\n|...\n"
-  var rig = Rig.new(level)
-  for _ in 0..2 {
-    rig.press("l4")
-    _ = simulate(() => rig.press("s"))
-    rig.press("f")
-  }
-
-  rig.press("s")
-  expect rig.app.level.landmarks.size == 2 and rig.app.unsaved_landmarks().is_empty()
-  Disk.restart(Sim.below(9))
-  expect map_on_disk() == level + "landmark 1,1 floor a rubber mat\n".repeat(2)
 }
 
 fn counts(walk: Walk?) -> List<Size> {
@@ -225,101 +176,12 @@ test "my unsaved landmarks come after the file's" {
   expect rig.press("u").contains("no unsaved landmark")
 }
 
-test "a reload doesn't repeat a landmark that a failed save had already written" {
-  run_as_written()
-  var rig = Rig.new(cloister)
-  rig.press("l4")
-  rig.save_but_fail()
-  rig.press(each("l1f", "fl1f"))
-  expect rig.app.level.landmarks.size == 2 and rig.press("s").contains("Saved 2 landmarks")
-  expect map_on_disk()
-    == "{cloister}landmark 5,6 floor a rubber mat\nlandmark 5,6 sound 4 ticking clock\n"
-}
-
 test "but an unsaved landmark isn't mistaken for one just like it that I saved or typed" {
   run_as_written()
   var rig = Rig.new(cloister)
   rig.press(each("l4sl4", "l4"))
   rig.reload("{cloister}landmark 5,6 floor a rubber mat\n")
   expect rig.app.level.landmarks.size == 2 and rig.app.unsaved_landmarks().size == 1
-}
-
-test "s adds a line of its own after one just like it that I typed" {
-  run_as_written()
-  var rig = Rig.walked()
-  rig.press("l2")
-  write_map("{cloister}{chimes_line}")
-  expect rig.press("s").contains("Saved 1 landmark")
-  expect map_on_disk() == "{cloister}{chimes_line}{chimes_line}"
-  screen = unwrapped(rig.reload("{cloister}{chimes_line.replace("8,6", "16,6")}{chimes_line}"))
-  expect screen.contains("Score: worst 7 steps at 8 places, 185 with")
-  expect not screen.contains("no longer")
-}
-
-test "after a save that wrote nothing, a line that I type is still a landmark of its own" {
-  run_as_written()
-  var rig = Rig.walked()
-  rig.press("l2")
-  rig.save_in_vain(each(Mishap.all))
-  screen = rig.reload("{cloister}{chimes_line}")
-  expect screen.contains("Score: worst 5 steps at 8 places, 180 with")
-  expect screen.contains("newest landmark: worst 5 steps at 8 places, 180 with")
-  expect rig.press("u").contains("Score: worst 5 steps at 8 places, 180 with")
-  expect rig.press("c").contains("wind chimes loud here")
-}
-
-test "and no line is taken for a landmark that wasn't in the save that failed" {
-  run_as_written()
-  var rig = Rig.walked()
-  rig.press("l2")
-  if each(false, true) { rig.save_but_fail() } else { rig.save_in_vain(:missing) }
-  write_map(cloister)
-  rig.press("ful4f")
-  rig.reload("{cloister}landmark 8,6 floor a rubber mat\n")
-  expect rig.press("u").contains("Score: worst 7 steps at 8 places, 193 with")
-}
-
-test "a failed save's line isn't repeated, wherever in the file it has ended up" {
-  run_as_written()
-  clock = "landmark 8,6 sound 4 ticking clock\n"
-  (at_first, keys, edited) = each(
-    ("", "l2l1", chimes_line + clock),     // The clock is taken away below, which leaves its line.
-    ("", "l2", chimes_line + radio_line),  // I type a line after it.
-    (radio_line, "l2", chimes_line),       // I delete a line before it.
-  )
-
-  var rig = Rig.walked()
-  rig.reload(cloister + at_first)
-  rig.press(keys)
-  rig.save_but_fail()
-  write_map(cloister + edited)
-  if keys.ends_with("l1") { rig.press("u") }
-  expect rig.press(each("s", "fs")).contains("Saved 1 landmark")
-  expect map_on_disk() == cloister + edited
-}
-
-test "but it's added again if it's gone, even beside one just like it that I typed before" {
-  run_as_written()
-  var rig = Rig.walked()
-  older = cloister + each("", chimes_line)
-  write_map(older)
-  rig.press("l2")
-  rig.save_but_fail()
-  write_map(older)
-  expect rig.press(each("s", "fs")).contains("Saved 1 landmark")
-  expect map_on_disk() == older + chimes_line
-}
-
-test "whichever call to the disk fails, a save that leaves the file alone changes only the notice" {
-  run_as_written()
-  var rig = Rig.new(closet)
-  rig.press("l2")
-  if each(false, true) { rig.save_but_fail() }
-  rig.press("l4")
-  (earlier, file) = (copy rig.app, map_on_disk())
-  Fs.failing_calls = [each(0..40)]
-  rig.press("s")
-  expect is_only_notified(rig.app, earlier) == (map_on_disk() == file)
 }
 
 test "a file that can't be used changes nothing but the notice" {
@@ -586,63 +448,6 @@ test "no landmark leaves my level unless I'm told, whatever I press or edit" (se
       .map(name => if rig.app.map_mode == :hidden { Text(name.cut_text(" at ").0) } else { name })
     if gone.size > 3 { told.push("and {gone.size - 3} more") }
     expect gone.is_empty() or screen.contains("The file no longer has {told.join("; ")}. ")
-  }
-}
-
-fn lines_of(landmarks: [Landmark]) -> List<Text> {
-  landmarks.map(landmark => "{map_file.landmark_line(landmark)}\n")
-}
-
-test "each landmark that I put down or type is one of its own, in the file and in the level" (
-  seed: Int,
-) {
-  run_as_written()
-  var rng = random.new(seed), rig = Rig.new(closet), desk = model.Desk {}
-  for turn, key in drawn_keys(edit rng, closet_keys, 30) {
-    match rng.below(6) {
-      0 | 1 => {
-        at = if rng.below(2) == 0 { desk.in_file.size } else { rng.below(desk.in_file.size + 1) }
-        desk.in_file.insert(at, model.Line { text: drawn_line(edit rng), number: -1 - turn })
-      }
-      2 if not desk.in_file.is_empty() => {
-        // No program could tell which of two such lines has gone, which is README.md's limit.
-        at = rng.below(desk.in_file.size)
-        if not desk.is_in_doubt(desk.in_file[at]) { _ = desk.in_file.remove(at) }
-      }
-      else => {}
-    }
-
-    write_map(closet + model.texts(desk.in_file).join(""))
-    if desk.unsaved.any(line => not desk.in_file.has(line)) {
-      match rng.below(4) {
-        // The model isn't told, since this must make no difference.
-        0 => rig.save_in_vain(Mishap.all[rng.below(Mishap.all.size)])
-        1 => {
-          rig.save_but_fail()
-          desk.write()
-        }
-        else => {}
-      }
-    }
-
-    rig.press(key)
-    match key {
-      "l2" | "l4" => {
-        feature = if key == "l2" { "sound 9 wind chimes" } else { "floor a rubber mat" }
-        desk.unsaved.push(model.Line {
-          text: "landmark {rig.app.here()} {feature}\n",
-          number: turn,
-        })
-      }
-      "u" => _ = desk.unsaved.pop()
-      "s" => desk.save()
-      "f" => desk.reload()
-      else => {}
-    }
-
-    expect map_on_disk() == closet + model.texts(desk.in_file).join("")
-    expect lines_of(rig.app.unsaved_landmarks()) == model.texts(desk.unsaved)
-    expect lines_of(rig.app.level.landmarks) == model.texts(desk.saved + desk.unsaved)
   }
 }
 
