@@ -8,6 +8,7 @@ import ./grid { Direction }
 import ./level { Level }
 import ./map_file
 import ./view
+import ./walk { Walk }
 
 // This only tells the helpers below what type the caller's disk has.
 with Fs = FakeDisk.new()
@@ -143,6 +144,11 @@ pub fn is_only_notified(app: App, take earlier: App) -> Bool {
   var expected = earlier
   expected.notice = app.notice
   app == expected
+}
+
+// How many places fit at each step.
+pub fn counts(walk: Walk?) -> List<Size> {
+  (walk else panic("there's no such walk")).steps.map(step => step.candidate_count)
 }
 
 // Nothing that the app keeps may differ from what its level and its walk's moves would give afresh.
