@@ -46,7 +46,7 @@ test "every place gets the very words that the model gives it" (seed: Int) {
   expect_agreement(World.drawn(seed))
 }
 
-test "and so it does with two landmarks anywhere around a door" {
+test "every place gets the model's words with two landmarks anywhere around a door" {
   pieces: Map<model.Place, model.Piece> = Map.of_pairs([
     ((1, 1), :fixture("fountain", 9)),
     ((2, 1), :floor("stone")),

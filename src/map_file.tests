@@ -1,3 +1,9 @@
+import system { FakeDisk, FakeLog }
+import ./fixtures { cloister }
+import ./rig { Rig }
+
+with Fs, Disk, FileInfo, FileControl = FakeDisk.new(), Log = FakeLog.new()
+
 const legend = "floor . wet  gravel\nsound F 9 a fountain\ndoor + closed 4\ndoor / open\n"
 
 fn terrain_at(level: Level, column: Size, row: Size) -> Terrain? {
@@ -86,6 +92,20 @@ test "any other line between two rows is a mistake, and the first is reported" {
   between = each("", "# cellar", "start 1,1", "...", "\nflor", "# cellar\n|...\n")
   expect complaint("floor . stone\n|...\n{between}\n|...")
     == "line 3: expected a row that begins with |, since the rows have to stand together"
+}
+
+test "a row that has lost its | isn't taken for a comment" {
+  run_as_written()
+  var rig = Rig.walked()
+  lines = cloister.lines()
+  screen = rig.reload((lines[..18] + [lines[18].trim_prefix("|")] + lines[19..]).join("\n"))
+  expect screen.contains("Not reloaded: line 19: ")
+  expect screen.contains("Score: worst 10 steps at 8 places, 194 with a look-alike")
+}
+
+test "a | alone is a row of wall" {
+  var rig = Rig.new("# Above\n\nfloor . stone\n|...\n|\n|...\n\n# Below\n")
+  expect rig.press("c").contains("Score: worst never at 6 places, 6 with a look-alike")
 }
 
 // A row has a width, and the rest are all the other kinds of line.

@@ -23,7 +23,7 @@ test "a sound fades by one with each step" {
   expect volumes_in(["F..........."]) == ["a987654321--"]
 }
 
-test "it goes around a wall, and never through one or between corners" {
+test "a sound goes around a wall, and never through one or between corners" {
   expect volumes_in(["F#.", ".#.", "..."]) == ["a-4", "9-5", "876"]
   expect volumes_in(["F#", "#."]) == ["a-", "--"]
   expect volumes_in(["F ."]) == ["a--"]

@@ -42,7 +42,7 @@ test "the survey matches comparing every pair of places" (seed: Int) {
   expect_agreement(World.drawn(seed))
 }
 
-test "and so it does in mazes, which have more look-alikes" (seed: Int) {
+test "the survey matches every pair of places in mazes, which have more look-alikes" (seed: Int) {
   var world = World { ..World.drawn(seed), landmarks: [] }
   for place in world.places() {
     world.pieces[place] = if world.can_stand(place) { :floor("stone") } else { :wall }
@@ -51,7 +51,7 @@ test "and so it does in mazes, which have more look-alikes" (seed: Int) {
   expect_agreement(world)
 }
 
-test "and in two copies of a level, with or without a way between them" (
+test "the survey matches every pair of places in two copies of a level, joined or not" (
   seed: Int,
   is_joined: Bool,
 ) {
