@@ -1,7 +1,7 @@
 // Adding a landmark with l, and taking it away with u.
 import system { FakeDisk, FakeLog }
 import ./fixtures { cloister }
-import ./rig { Rig, east }
+import ./rig { Rig, east, unwrapped }
 
 with Fs, Disk, FileInfo, FileControl = FakeDisk.new(), Log = FakeLog.new()
 
@@ -13,6 +13,16 @@ test "a landmark is added on the spot, and the walk is compared with and without
   expect screen.contains("Was: unsure among 3 places. Longest confusion: steps 0 to 3.")
   expect screen.contains("Now: sure after 2 steps. Longest confusion: steps 0 to 1.")
   expect rig.press(east).contains("4 east          2→1")
+}
+
+test "the menu says which landmarks are felt underfoot, and q does nothing there" {
+  var rig = Rig.new(cloister)
+  screen = rig.press("l")
+  for name in ["a rubber mat", "tactile paving"] {
+    expect unwrapped(screen).contains("{name} felt underfoot")
+  }
+
+  expect rig.press("q") == screen and not rig.session.has_quit()
 }
 
 test "Escape adds nothing, and u takes landmarks away, the newest first" {

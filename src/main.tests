@@ -1,9 +1,10 @@
 // These tests run the real main on a fake terminal. Time is simulated, so waiting takes no time.
+import file_details
 import sockets { FakeSignals }
 import system { FakeEnv, FakeLog, FakeStdin, FakeStdout }
 import tasks
 import unix { FakeTerminal }
-import ./fixtures { disk_with_map, map_on_disk, write_map }
+import ./fixtures { cloister, disk_with_map, map_on_disk, write_map }
 
 const corridor = "floor . stone\n|......"
 
@@ -40,9 +41,9 @@ test "q quits, and the terminal is put back" {
   expect Stdout.out.contains("On stone.")
 }
 
-test "Ctrl-C isn't a success" {
+test "Ctrl-C isn't a success, even in a menu" {
   run_as_written()
-  Stdin.after(1s, "\x03")
+  Stdin.after(1s, each("", "l", "lq") + "\x03")
   expect main() == 130
 }
 
@@ -53,7 +54,7 @@ test "the terminal is put back after SIGTERM" {
   expect Terminal.mode is :normal and Signals.exit_signal == :term
 }
 
-test "it says so if there's no terminal" {
+test "the program says so if there's no terminal" {
   Terminal.attached = false
   expect main() == 1 and Log.lines.any(line => line.contains("can't use the terminal"))
 }
@@ -67,10 +68,26 @@ test "a mistake in the map is reported with its line" {
   expect Log.lines.any(line => line.contains("map.txt") and line.contains(mistake))
 }
 
+test "starting with no map is a mistake in the command line" {
+  run_as_written()
+  Env.arguments = []
+  expect main() == 2 and Log.lines.any(line => line.contains("too few arguments for MAP"))
+}
+
 test "a missing map is reported" {
   run_as_written()
   Fs.files.clear()
   expect main() == 1 and Log.lines.any(line => line.contains("no such file"))
+}
+
+test "a save follows a symbolic link, and leaves it a link" {
+  run_as_written()
+  write_map(cloister)
+  file_details.make_symlink("map.txt", "link.txt")
+  Env.arguments = ["link.txt"]
+  Stdin.after(1s, "l5sq")
+  expect main() == 0 and file_details.link_target("link.txt") == "map.txt".bytes
+  expect map_on_disk() == "{cloister}landmark 5,6 floor tactile paving\n"
 }
 
 test "landmarks that weren't saved are printed, however the program ends" {

@@ -1,7 +1,7 @@
 // The two drawn maps, and the scores above the confusion map.
 import system { FakeDisk, FakeLog }
 import ./fixtures { cloister }
-import ./rig { Rig, east, north, west }
+import ./rig { Rig, drawn_map, east, entries, north, west }
 
 with Fs, Disk, FileInfo, FileControl = FakeDisk.new(), Log = FakeLog.new()
 
@@ -28,6 +28,20 @@ test "c shows how long confusion lasts at each place" {
   expect rig.press("").contains("Worst: never at 10,1")
   rig = Rig.new("floor . moss\n|{".".repeat(22)}")
   expect rig.press("c").contains("@ 1 2 3 4 5 6 7 8 9 # # 9 8 7 6 5 4 3 2 1 · ")
+}
+
+test "the confusion map's title says so if no two places sound alike" {
+  var rig = Rig.new("floor . stone\n|...")
+  expect rig.press("c").contains("No two places sound alike. @ 1,1")
+}
+
+test "floor and sound landmarks each have a symbol, and a # in a name begins no comment" {
+  var rig = Rig.new("floor . stone\n|...\nlandmark 2,1 floor rug # old\nlandmark 3,1 sound 2 bell")
+  screen = rig.press("m{east}")
+  expect drawn_map(screen).contains("o @≡.♪")
+  expect entries(screen)
+    .join(" ")
+    .contains("On rug # old. Touch: wall north and south. Sound: bell faint east.")
 }
 
 test "c gives the level's score" {

@@ -3,7 +3,7 @@ import random
 import system { FakeDisk, FakeLog }
 import ./fixtures { cloister }
 import ./model { World }
-import ./rig { Rig, drawn_keys, drawn_map, east, north, south, west }
+import ./rig { Rig, counts, drawn_keys, drawn_map, east, north, south, west }
 import ./view { replay_pace }
 
 with Fs, Disk, FileInfo, FileControl = FakeDisk.new(), Log = FakeLog.new()
@@ -83,4 +83,22 @@ test "an arrow in a replay skips to the end without adding a step" {
   var rig = Rig.new(cloister)
   expect rig.press("{east}{east}r{west}").contains("back at the end")
   expect rig.app.walk.steps.size == 3 and rig.app.replay is none
+}
+
+test "n in a replay starts a new walk at the step that's shown" {
+  var rig = Rig.new(cloister)
+  screen = rig.press("{east.repeat(3)}[[n")
+  expect screen.contains("A new walk starts here.") and screen.contains("unsure among 10 places")
+  expect rig.press("m").contains("you at 6,6")
+}
+
+test "taking a landmark away pauses a replay" {
+  var rig = Rig.new(cloister)
+  rig.press("{east.repeat(3)}l4r")
+  rig.session.advance(replay_pace)
+  expect rig.press("").contains("Replaying step 1 of 3")
+  screen = rig.press("u")
+  expect screen.contains("Took away a rubber mat.") and screen.contains("Paused at step 1 of 3")
+  rig.session.advance(2s)
+  expect rig.press("") == screen
 }

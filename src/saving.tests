@@ -9,7 +9,7 @@ import ./fixtures {
 import ./grid { Cell }
 import ./level { Feature, Sound }
 import ./model { World }
-import ./rig { Mishap, Rig, closet_keys, drawn_keys, is_only_notified, unwrapped }
+import ./rig { Mishap, Rig, closet_keys, drawn_keys, east, is_only_notified, unwrapped }
 
 const original = "# Mine\nfloor . moss\n|...\n"
 const mat = Landmark { cell: Cell { column: 1, row: 1 }, feature: :floor("a rubber mat") }
@@ -130,6 +130,17 @@ test "s saves each landmark once, and says if it couldn't" {
   expect map_on_disk() == "{cloister}landmark 5,6 floor a rubber mat\n"
   Fs.free_bytes = 0
   expect rig.press("l1s").contains("Not saved") and rig.app.unsaved_landmarks().size == 1
+}
+
+test "s is refused while the file has a mistake, and works once that's put right" {
+  run_as_written()
+  var rig = Rig.new(cloister)
+  expect rig.press("{east.repeat(3)}l2").contains("Walk, before and after adding wind chimes")
+  write_map(cloister.replace("door + closed 4", "door + ajar"))
+  expect rig.press("s").contains("Not saved: the map in the file has changed since it was loaded.")
+  write_map("{cloister}# mine\n")
+  rig.press("s")
+  expect map_on_disk() == "{cloister}# mine\nlandmark 8,6 sound 9 wind chimes\n"
 }
 
 test "s adds a line of its own after one just like it that I typed" {

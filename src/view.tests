@@ -53,6 +53,23 @@ test "w visits the confusing places in turn, the worst first" {
   expect rig.press("w").contains("No two places in this level sound alike.")
 }
 
+test "w says so if no walk ever makes me sure" {
+  var rig = Rig.new("floor . stone\n|.#.#.")
+  expect rig.press("cw").contains("From here, no walk ever makes you sure.")
+}
+
+test "the summary names a confusion of one step, and the earlier of two wins the tie" {
+  var rig = Rig.new("floor . stone\n|....")
+  for keys in [east, east + east] {
+    expect rig.press(keys).contains("You're sure from the start. Longest confusion: step 1.")
+  }
+}
+
+test "the chart shows how long the confusion has lasted at each step" {
+  var rig = Rig.new(cloister)
+  expect rig.press(east.repeat(3)).contains("Confusion, step by step: ▂▄▆█")
+}
+
 test "the log scrolls up, and comes back for the next step" {
   var rig = Rig.new(cloister)
   expect not rig.press((east + west).repeat(15)).contains("0 start")
