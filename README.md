@@ -76,10 +76,10 @@ The proofs start from the level once it's loaded, and stop short of the screen. 
 - **Advice.** Adding a listed landmark gives exactly the score and the confusion map that the list holds for it, and that score is better than the level's was. You stay where you are, and your walk keeps its steps. The list is best first, with ties by row and then column. After a full search, no place that's left out is better than one in it, or helps at all if it has fewer than five. After a stopped one, that holds of the places that were tried. Asking, searching, moving the selection and closing the list change neither the level nor the walk, and the advice's screen uses no file.
 - **Replays.** After any key, the replay and the Was walk make the same moves through the same places as your walk. At each step of a replay, the candidates and the longest confusion are those of the walk up to there. (The map draws those. The summary below the log is always of the whole walk.) Was is the same level less the newest landmark, and no description or confusion map is out of date. A landmark never changes where you can stand.
 - **Reloading.** The level becomes the one in the file that was just read, followed by your unsaved landmarks, which stay unsaved. All of the above then holds of it. A valid map is refused only if it has nowhere to stand at an unsaved landmark, and the reload reports the oldest such and how many are newer. Otherwise it reports exactly the landmarks that have left the level. (Putting those reports in the notice is only tested.) A reload writes to no file, and if it fails, only the notice changes.
-  - While a failed save is in doubt (see Limits), the file's landmarks are counted without that save's lines, which are no more than it wrote. The order of the rest is then only tested, and so is keeping track of what that save wrote and what the file had before it.
+  - While a save is in doubt (see Limits), the file's landmarks are counted without that save's lines, which are no more than it wrote. The order of the rest is then only tested, and so is keeping track of what that save wrote and what the file had before it.
 - **Your walk after a reload.** If you can still stand where it began, it keeps its steps up to the first that's blocked. A replay is paused at the step that was shown, or you're at the walk's end if that comes first. The map stays shown or hidden.
 - **The hidden map.** In one level, two walks that make the same moves and get the same words have the same counts, the same chart of confusion and the same steps as their longest confusion. That nothing else on the screen gives away where you are is only tested.
-- **Saving.** The text that a save makes keeps every byte that the file has just then, and only a save writes to a file. A landmark stays unsaved until a save of it reports success or you take it away. A save that doesn't work changes only the notice, unless it's judged that it may have reached the file. That judgment is only tested, as is that the text reaches the disk.
+- **Saving.** The text that a save makes keeps every byte that the file has just then, and only a save writes to a file. A landmark stays unsaved until a save of it reports success or you take it away. A save that doesn't work changes only the notice, unless it's judged to be in doubt. That judgment is only tested, as is that the text reaches the disk.
 
 ## What's checked on every save
 The new text has to load as the same level as the file did, with the new landmarks added and nothing else, or the save is refused. Only a line that a save in doubt has left is not added again. It's proved that no save skips this check. That a good save passes it is only tested.
@@ -100,7 +100,7 @@ Nothing is saved unasked, and walks are never saved. Unsaved landmarks are print
 
 Unsaved landmarks and the walk stay at their column and row in a reload. If you insert a row or a column, they don't move with the rooms around them.
 
-If the disk fails just as a save ends, the save may have reached the file, though its landmarks stay unsaved. Only then can a line there be taken for an unsaved landmark, even if you typed it, and only for one that was in that save. `s` then doesn't add it again, and `f` counts it once, as unsaved. That lasts until a save works or you take the landmark away.
+If the disk fails just as a save ends, that save is **in doubt**: it may have reached the file, though its landmarks stay unsaved. Only then can a line there be taken for an unsaved landmark, even if you typed it, and only for one that was in that save. `s` then doesn't add it again, and `f` counts it once, as unsaved. That lasts until a save works or you take the landmark away.
 
 A first or last row that has lost its `|` can't be told from a comment if it begins with `#`, and is skipped without a word.
 

@@ -4,7 +4,7 @@ import ./advice { Search, Suggestion }
 import ./describe
 import ./grid { Cell, Direction }
 import ./level { Feature, Landmark, Level, copies, without }
-import ./saving { FailedSave }
+import ./save_in_doubt { SaveInDoubt, others_in }
 import ./score { Score }
 import ./survey { Survey }
 import ./walk { Descriptions, Step, Walk }
@@ -41,8 +41,7 @@ pub type App {
   pub readonly replay: Replay? = none,
   // The level's first landmarks are in its file, and this is how many.
   pub readonly saved_count: Size,
-  // The unsaved landmarks that a failed save may have left in the file.
-  pub readonly failed_save: FailedSave = FailedSave {},
+  pub readonly save_in_doubt: SaveInDoubt? = none,
   // This many of the level's landmarks weren't put down on this walk, and the rest were.
   inherited_count: Size,
   pub choosing_for: Purpose? = none,
@@ -80,7 +79,9 @@ pub type App {
   claim if @replay is some(replay) { 1 <= replay.count < @walk.steps.size }
   // An unsaved landmark stays that way until it's saved or taken away.
   claim @saved_count <= @level.landmarks.size
-  claim @level.landmarks[@saved_count..].starts_with(@failed_save.landmarks)
+  claim if @save_in_doubt is some(save) {
+    @level.landmarks[@saved_count..].starts_with(save.landmarks)
+  }
   claim every method except [mark_saved, undo_landmark, reload] {
     @saved_count == old @saved_count and (old @level.landmarks).is_prefix_of(@level.landmarks)
   }
@@ -221,14 +222,16 @@ pub fn App.visit_worst(edit self) {
 
 pub fn App.unsaved_landmarks(self) -> [Landmark] { @level.landmarks[@saved_count..] }
 
-pub fn App.mark_unconfirmed(edit self, take others: List<Landmark>) {
-  @failed_save = FailedSave { others, landmarks: @unsaved_landmarks() }
+pub fn App.mark_in_doubt(edit self, take save: SaveInDoubt) {
+  proved require save.landmarks == @unsaved_landmarks()
+
+  @save_in_doubt = save
 }
 
 pub fn App.mark_saved(edit self) {
   @notice = "Saved {@unsaved_landmarks().size.with_noun("landmark", "landmarks")} in the map file."
   @saved_count = @level.landmarks.size
-  @failed_save = FailedSave {}
+  @save_in_doubt = none
 }
 
 pub fn App.choose_landmark(edit self) {
@@ -278,7 +281,10 @@ pub fn App.undo_landmark(edit self) {
     @unsaved_landmarks().last() else return @notice.add("There's no unsaved landmark to take away.")
   @notice = "Took away {newest.feature.label()}."
   _ = @level.edit_value(level => level.landmarks.pop())
-  @failed_save.landmarks.truncate(@level.landmarks.size - @saved_count)
+  if @save_in_doubt is some(save) {
+    @save_in_doubt = save.of_oldest(@level.landmarks.size - @saved_count)
+  }
+
   _ = @earlier_scores.swap_remove(@level.landmarks.size)
   @inherited_count = min(@inherited_count, @level.landmarks.size)
   @walk = @before else panic("a level with a landmark has a walk without it")
@@ -327,10 +333,10 @@ pub fn App.reload(edit self, take in_file: Level) -> List<Landmark> {
   }
 
   // The level is the file's, and then the unsaved landmarks. The only ones that aren't repeated are
-  // those that a failed save left in the file.
+  // those that a save in doubt left in the file.
   claim if succeeds {
     identical(@level.value, Level { ..in_file, landmarks: @level.landmarks })
-      and @level.landmarks[..@saved_count] == (old @failed_save).others_in(in_file.landmarks)
+      and @level.landmarks[..@saved_count] == others_in(old @save_in_doubt, in_file.landmarks)
   }
 
   // The walk keeps its steps up to the first that's blocked, and pauses at the one that was shown.
@@ -351,9 +357,10 @@ pub fn App.reload(edit self, take in_file: Level) -> List<Landmark> {
     fail Stranded { landmark: unsaved[at], newer_count: unsaved.size - 1 - at }
   }
 
-  // What a failed save has left in the file stays unsaved, since it may not have reached the disk.
+  // What a save in doubt has left in the file stays unsaved, since it may not have reached the
+  // disk.
   var level = in_file
-  level.landmarks = @failed_save.others_in(level.landmarks)
+  level.landmarks = others_in(@save_in_doubt, level.landmarks)
   saved_count = level.landmarks.size
   gone = without(@level.landmarks[..@saved_count], level.landmarks)
   level.landmarks.extend(unsaved)
@@ -381,7 +388,7 @@ pub fn App.reload(edit self, take in_file: Level) -> List<Landmark> {
     ..App.with_walk(level, walk),
     replay,
     saved_count,
-    failed_save: @failed_save,
+    save_in_doubt: @save_in_doubt,
     inherited_count,
     map_mode: @map_mode,
     notice,

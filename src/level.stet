@@ -60,6 +60,16 @@ pub fn without(landmarks: [Landmark], others: [Landmark]) -> List<Landmark> {
   rest
 }
 
+// The landmarks that both lists have, each as often as the list that has fewer of it.
+pub fn in_common(landmarks: [Landmark], others: [Landmark]) -> List<Landmark> {
+  claim every landmark: Landmark {
+    copies(result, landmark) == min(copies(landmarks, landmark), copies(others, landmark))
+  }
+
+  unmatched = without(landmarks, others)
+  without(landmarks, unmatched)
+}
+
 // Any place that has no tile counts as a wall.
 pub data Level {
   tiles: Map<Cell, Tile>,

@@ -382,7 +382,7 @@ pub fn Desk.reload(edit self) {
   }
 }
 
-// Whether the line is just like one that a failed save has left of an unsaved landmark.
+// Whether the line is just like one that a save in doubt has left of an unsaved landmark.
 pub fn Desk.is_in_doubt(self, line: Line) -> Bool {
   @unsaved.any(left => left.text == line.text and @in_file.has(left))
 }

@@ -6,7 +6,7 @@ import ./rig { Rig }
 
 with Fs, Disk, FileInfo, FileControl = FakeDisk.new(), Log = FakeLog.new()
 
-test "s doesn't repeat a landmark that a failed save had already written" {
+test "s doesn't repeat a landmark that a save in doubt had already written" {
   run_as_written()
   var rig = Rig.new(cloister)
   rig.press("l4")
@@ -15,7 +15,7 @@ test "s doesn't repeat a landmark that a failed save had already written" {
   expect map_on_disk() == "{cloister}landmark 5,6 floor a rubber mat\n"
 }
 
-test "a reload doesn't repeat a landmark that a failed save had already written" {
+test "a reload doesn't repeat a landmark that a save in doubt had already written" {
   run_as_written()
   var rig = Rig.new(cloister)
   rig.press("l4")
@@ -26,7 +26,7 @@ test "a reload doesn't repeat a landmark that a failed save had already written"
     == "{cloister}landmark 5,6 floor a rubber mat\nlandmark 5,6 sound 4 ticking clock\n"
 }
 
-test "a failed save's line isn't repeated, wherever in the file it has ended up" {
+test "the line of a save in doubt isn't repeated, wherever in the file it has ended up" {
   run_as_written()
   clock = "landmark 8,6 sound 4 ticking clock\n"
   (at_first, keys, edited) = each(
@@ -45,7 +45,7 @@ test "a failed save's line isn't repeated, wherever in the file it has ended up"
   expect map_on_disk() == cloister + edited
 }
 
-test "a failed save's line is added again if it's gone, even beside one like it that I typed before" {
+test "the line of a save in doubt is added again if it's gone, even beside an older one like it" {
   run_as_written()
   var rig = Rig.walked()
   older = cloister + each("", chimes_line)

@@ -23,7 +23,7 @@ with Fs, Disk, FileInfo, FileControl = disk_with_map(original), Log = FakeLog.ne
 
 test "landmarks are added as lines that read back the same" {
   run_as_written()
-  save("map.txt", map_file.parse(original), FailedSave {}, [mat, bell])
+  save("map.txt", map_file.parse(original), none, [mat, bell])
   expect map_on_disk()
     == "{original}landmark 1,1 floor a rubber mat\nlandmark 3,1 sound 7 old bell\n"
   expect map_file.parse(map_on_disk()).landmarks == [mat, bell]
@@ -31,7 +31,7 @@ test "landmarks are added as lines that read back the same" {
 
 test "the file's line endings are kept, even if its last line has none" {
   text = "floor . moss\r\n|..."
-  expect extended(text, map_file.parse(text), FailedSave {}, [mat])
+  expect extended(text, map_file.parse(text), none, [mat])
     == copy "{text}\r\nlandmark 1,1 floor a rubber mat\r\n".bytes
 }
 
@@ -62,7 +62,7 @@ test "any map, however its file ends, takes landmarks and loads again with just 
     Landmark { cell: Cell { column, row }, feature }
   })
 
-  saved = extended(text, level, FailedSave {}, landmarks).utf8_lossy()
+  saved = extended(text, level, none, landmarks).utf8_lossy()
   expect saved.starts_with(text)
   expect map_file.parse(saved) == Level { ..level, landmarks: level.landmarks + landmarks }
 }
@@ -75,10 +75,7 @@ test "a landmark that wouldn't load again as it is never reaches the file" {
     Landmark { ..mat, feature: :floor("two  spaces") },
     Landmark { ..mat, feature: :floor("a mat\n|...") },
   )
-  expect save("map.txt", map_file.parse(original), FailedSave {}, [
-    bell,
-    odd,
-  ]) fails Refusal.would_not_load
+  expect save("map.txt", map_file.parse(original), none, [bell, odd]) fails Refusal.would_not_load
   expect map_on_disk() == original
 }
 
@@ -86,7 +83,7 @@ test "other edits that were made meanwhile are kept" {
   run_as_written()
   edited = "{original}start 2,1\nlandmark 2,1 floor a rug\n"
   write_map(edited)
-  save("map.txt", map_file.parse(original), FailedSave {}, [mat])
+  save("map.txt", map_file.parse(original), none, [mat])
   expect map_on_disk() == "{edited}landmark 1,1 floor a rubber mat\n"
 }
 
@@ -94,7 +91,7 @@ test "a map that has been redrawn or broken meanwhile is left alone" {
   run_as_written()
   changed = each("{original}|...\n", "|...\n{original}", "{original}oops")
   write_map(changed)
-  expect save("map.txt", map_file.parse(original), FailedSave {}, [mat]) fails Refusal.map_changed
+  expect save("map.txt", map_file.parse(original), none, [mat]) fails Refusal.map_changed
   expect map_on_disk() == changed
 }
 
@@ -102,7 +99,7 @@ test "two designers who save at once both keep their landmarks" {
   level = map_file.parse(original)
   simulate(() => {
     saved = tasks.map([mat, bell], landmark => {
-      save("map.txt", level, FailedSave {}, [landmark]) catch _ { return none }
+      save("map.txt", level, none, [landmark]) catch _ { return none }
       landmark
     })
 
@@ -115,7 +112,7 @@ test "two designers who save at once both keep their landmarks" {
 test "a crash or a failing disk leaves the old map, with whole landmarks or none" {
   level = map_file.parse(original)
   simulate(() => sim.with_crashes(() => {
-    save("map.txt", level, FailedSave {}, [mat]) catch _ {}
+    save("map.txt", level, none, [mat]) catch _ {}
   }))
 
   Disk.restart(Sim.below(9))

@@ -8,6 +8,7 @@ import ./grid { Direction }
 import ./level { Feature, Landmark, Sound }
 import ./map_file
 import ./map_view
+import ./save_in_doubt { SaveInDoubt }
 import ./saving
 import ./walk { Step, Walk }
 
@@ -193,25 +194,25 @@ fn read_again(map_path: Path) -> Text {
 fn save_landmarks(edit app: App, map_path: Path) {
   // Landmarks count as saved only once a save of all of them has succeeded.
   claim before App.mark_saved(current) {
-    last saving.save(_, _, failed, written) returned _
-      and failed == current.failed_save
+    last saving.save(_, _, in_doubt, written) returned _
+      and in_doubt == current.save_in_doubt
       and written == current.unsaved_landmarks()
   }
 
   // A save that's refused, or that surely left the file alone, makes no difference later.
   claim (saving.save returned _)
-    or (saving.save failed saving.Unconfirmed(_))
+    or (saving.save failed SaveInDoubt(_))
     or app.is_only_notified(old app)
 
   if app.unsaved_landmarks().is_empty() {
     return app.notice.add("There's no new landmark to save.")
   }
 
-  saving.save(map_path, app.level.value, app.failed_save, app.unsaved_landmarks()) catch e {
-    if e is saving.Unconfirmed { others, .. } { app.mark_unconfirmed(others) }
+  saving.save(map_path, app.level.value, app.save_in_doubt, app.unsaved_landmarks()) catch e {
+    if e is SaveInDoubt(save) { app.mark_in_doubt(save) }
     app.notice = match e {
       saving.Refusal(refusal) => "Not saved: {refusal.reason}."
-      io.Error(problem) | saving.Unconfirmed { problem, .. } => "Not saved: {problem}"
+      io.Error(problem) | SaveInDoubt { problem, .. } => "Not saved: {problem}"
     }
 
     return
