@@ -15,8 +15,8 @@ import ./walk { Walk }
 
 // Nothing else ever writes to a file, or counts a landmark as saved or a save as in doubt.
 claim never uses files except [files.read, saving.save]
-claim never uses App.mark_saved except [view.save_landmarks]
-claim never uses App.mark_in_doubt except [view.save_landmarks]
+claim never uses App.mark_saved except [saving.save_landmarks]
+claim never uses App.mark_in_doubt except [saving.save_landmarks]
 
 // Taking a step reads the whole level. So it's only done for a new step, or when the level has
 // changed, and never just to show a step that has been taken.

@@ -1,5 +1,7 @@
-// Adds landmarks to the end of a map file, and leaves the rest as its author wrote it.
+// What s does. It adds landmarks to the end of the map file, and leaves the rest as its author
+// wrote it.
 import io
+import ./app { App }
 import ./level { Landmark, Level, copies, without }
 import ./map_file
 import ./save_in_doubt { SaveInDoubt, copies_left, left_in, others_in }
@@ -10,11 +12,39 @@ pub table Refusal | reason: Str {
   would_not_load  | "the landmarks wouldn't load again as they are"
 }
 
+pub fn save_landmarks(edit app: App, map_path: Path) {
+  // Landmarks count as saved only once a save of all of them has succeeded.
+  claim before App.mark_saved(current) {
+    last save(_, _, in_doubt, written) returned _
+      and in_doubt == current.save_in_doubt
+      and written == current.unsaved_landmarks()
+  }
+
+  // A save that's refused, or that surely left the file alone, makes no difference later.
+  claim (save returned _) or (save failed SaveInDoubt(_)) or app.is_only_notified(old app)
+
+  if app.unsaved_landmarks().is_empty() {
+    return app.notice.add("There's no new landmark to save.")
+  }
+
+  save(map_path, app.level.value, app.save_in_doubt, app.unsaved_landmarks()) catch e {
+    if e is SaveInDoubt(in_doubt) { app.mark_in_doubt(in_doubt) }
+    app.notice = match e {
+      Refusal(refusal) => "Not saved: {refusal.reason}."
+      io.Error(problem) | SaveInDoubt { problem, .. } => "Not saved: {problem}"
+    }
+
+    return
+  }
+
+  app.mark_saved()
+}
+
 // The file is read again, since its author may have it open in an editor too. A save that fails
 // with anything but a SaveInDoubt has left the file alone.
 pub fn save(path: Path, level: Level, in_doubt: SaveInDoubt?, landmarks: [Landmark]) {
   require not landmarks.is_empty()
-  claim if fails SaveInDoubt(save) { save.landmarks == landmarks }
+  claim if fails SaveInDoubt(failed) { failed.landmarks == landmarks }
 
   // What the file held, once there's new text to replace that with.
   var to_replace: List<u8>? = none
@@ -71,7 +101,7 @@ fn extended(
   in_doubt: SaveInDoubt?,
   landmarks: [Landmark],
 ) -> List<u8> {
-  require if in_doubt is some(save) { landmarks.starts_with(save.landmarks) }
+  require if in_doubt is some(failed) { landmarks.starts_with(failed.landmarks) }
   claim if succeeds { only_adds(contents, result, in_doubt, landmarks) }
   claim if succeeds {
     loaded(contents) is some(earlier) and earlier.tiles == level.tiles

@@ -1,21 +1,18 @@
 // What the screen shows, and what each key does.
-import io
 import extra/term_ui as ui
 import extra/tui { Key, Run, Style }
 import ./advice_view
-import ./app { App, MapMode, Purpose, Stranded }
+import ./app { App, Purpose }
 import ./grid { Direction }
-import ./level { Feature, Landmark, Sound }
-import ./map_file
+import ./level { Feature, Sound }
 import ./map_view
-import ./save_in_doubt { SaveInDoubt }
+import ./reloading
 import ./saving
 import ./walk { Step, Walk }
 
 // The map leaves room for its own border and for the last step or two of the log.
 const rows_beside_map = 8
 pub const replay_pace = 700ms
-const max_gone_named = 3
 
 const help: List<List<(Text, Text)>> = [
   [
@@ -123,102 +120,9 @@ fn handle_keys(edit app: App, map_path: Path) {
   if ui.is_pressed(:char('n')) { app.start_here() }
   if ui.is_pressed(:char('d')) { app.drop_at(Random.below(app.walk.descriptions.size)) }
 
-  if ui.is_pressed(:char('s')) { save_landmarks(edit app, map_path) }
-  if ui.is_pressed(:char('f')) { reload_map(edit app, map_path) }
+  if ui.is_pressed(:char('s')) { saving.save_landmarks(edit app, map_path) }
+  if ui.is_pressed(:char('f')) { reloading.reload_map(edit app, map_path) }
   if ui.is_pressed(:char('q')) { ui.quit() }
-}
-
-fn reload_map(edit app: App, map_path: Path) {
-  claim never uses files except [files.read]
-
-  // What's loaded is the file as it was just read.
-  claim before App.reload(_, level) {
-    last io.read_text(path, _) returned text
-      and path == map_path
-      and (last map_file.parse(parsed) returned found
-        and parsed == text
-        and identical(found, level))
-  }
-
-  claim after io.read_text returned _ { map_file.parse called }
-  claim after map_file.parse returned _ { App.reload called }
-  claim (App.reload returned _) or app.is_only_notified(old app)
-
-  gone = app.reload(map_file.parse(read_again(map_path))) catch e {
-    reason = match e {
-      io.Error(problem) => "the map can't be read: {problem}"
-      map_file.MapError(mistake) => "{mistake}"
-      Stranded(stranded) => stranded_reason(stranded, app.map_mode)
-    }
-
-    app.notice = "Not reloaded: {reason}"
-    return
-  }
-
-  if not gone.is_empty() {
-    app.notice.add(" The file no longer has {gone_names(gone, app.map_mode)}.")
-  }
-}
-
-fn gone_names(gone: [Landmark], map_mode: MapMode) -> Text {
-  var names = gone.last_items(max_gone_named).reversed().map(landmark => {
-    "{landmark.feature.label()}{if map_mode == :hidden { "" } else { " at {landmark.cell}" }}"
-  })
-
-  if gone.size > names.size {
-    names.push("and {(gone.size - names.size).with_commas()} more")
-  }
-
-  names.join("; ")
-}
-
-fn stranded_reason(stranded: Stranded, map_mode: MapMode) -> Text {
-  // The walker may be standing there.
-  place = if map_mode == :hidden { "" } else { ", at {stranded.landmark.cell}" }
-  way_out = if stranded.newer_count == 0 {
-    "take that landmark away with u"
-  } else {
-    newer = stranded.newer_count.with_noun("newer landmark", "newer landmarks")
-    "quit: u would take away {newer} first, but quitting prints them all"
-  }
-
-  "there's nowhere to stand where you put {stranded.landmark.feature.label()}{place}. Change the map, or {way_out}."
-}
-
-fn read_again(map_path: Path) -> Text {
-  // Reading a pipe could wait for good, and not even Ctrl-C would get the unsaved landmarks out.
-  if io.stat(map_path) is some(stat) and stat.kind != :file { fail io.error(map_path, :not_file) }
-  io.read_text(map_path)
-}
-
-fn save_landmarks(edit app: App, map_path: Path) {
-  // Landmarks count as saved only once a save of all of them has succeeded.
-  claim before App.mark_saved(current) {
-    last saving.save(_, _, in_doubt, written) returned _
-      and in_doubt == current.save_in_doubt
-      and written == current.unsaved_landmarks()
-  }
-
-  // A save that's refused, or that surely left the file alone, makes no difference later.
-  claim (saving.save returned _)
-    or (saving.save failed SaveInDoubt(_))
-    or app.is_only_notified(old app)
-
-  if app.unsaved_landmarks().is_empty() {
-    return app.notice.add("There's no new landmark to save.")
-  }
-
-  saving.save(map_path, app.level.value, app.save_in_doubt, app.unsaved_landmarks()) catch e {
-    if e is SaveInDoubt(save) { app.mark_in_doubt(save) }
-    app.notice = match e {
-      saving.Refusal(refusal) => "Not saved: {refusal.reason}."
-      io.Error(problem) | SaveInDoubt { problem, .. } => "Not saved: {problem}"
-    }
-
-    return
-  }
-
-  app.mark_saved()
 }
 
 pub fn help_line(keys: [(Text, Text)]) {
