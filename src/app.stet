@@ -229,7 +229,6 @@ pub fn App.mark_in_doubt(edit self, take save: SaveInDoubt) {
 }
 
 pub fn App.mark_saved(edit self) {
-  @notice = "Saved {@unsaved_landmarks().size.with_noun("landmark", "landmarks")} in the map file."
   @saved_count = @level.landmarks.size
   @save_in_doubt = none
 }
@@ -304,9 +303,18 @@ pub fn App.undo_landmark(edit self) {
 // down after it.
 pub data Stranded { landmark: Landmark, newer_count: Size }
 
+// What became of the walk in a reloaded level.
+pub type WalkChange = kept | cut_short(blocked_step: Size) | begun_anew
+
+pub data Reloaded {
+  earlier_score: Score,
+  walk_change: WalkChange,
+  // The saved landmarks that the file no longer has, the newest last.
+  gone: List<Landmark>,
+}
+
 // Goes on in the level that the map file has now, with the same walk and unsaved landmarks.
-// Returns the saved landmarks that the file no longer has, the newest last.
-pub fn App.reload(edit self, take in_file: Level) -> List<Landmark> {
+pub fn App.reload(edit self, take in_file: Level) -> Reloaded {
   // It fails only if an unsaved landmark can't be kept, and then it changes nothing.
   claim fails
     == any landmark in old @unsaved_landmarks() { not in_file.can_stand_at(landmark.cell) }
@@ -324,10 +332,10 @@ pub fn App.reload(edit self, take in_file: Level) -> List<Landmark> {
   // No unsaved landmark is lost, moved or counted as saved.
   claim @unsaved_landmarks() == old @unsaved_landmarks()
 
-  // What's returned is all that has left the level, and nothing else.
+  // What's reported as gone is all that has left the level, and nothing else.
   claim if succeeds {
     every landmark: Landmark {
-      copies(result, landmark)
+      copies(result.gone, landmark)
         == max(copies(old @level.landmarks, landmark) - copies(@level.landmarks, landmark), 0)
     }
   }
@@ -352,49 +360,54 @@ pub fn App.reload(edit self, take in_file: Level) -> List<Landmark> {
 
   claim @map_mode == old @map_mode
 
-  unsaved = @unsaved_landmarks()
-  if unsaved.find_where(landmark => not in_file.can_stand_at(landmark.cell)) is some(at) {
-    fail Stranded { landmark: unsaved[at], newer_count: unsaved.size - 1 - at }
-  }
+  if @stranded_in(in_file) is some(stranded) { fail stranded }
 
   // What a save in doubt has left in the file stays unsaved, since it may not have reached the
   // disk.
   var level = in_file
   level.landmarks = others_in(@save_in_doubt, level.landmarks)
-  saved_count = level.landmarks.size
   gone = without(@level.landmarks[..@saved_count], level.landmarks)
-  level.landmarks.extend(unsaved)
+  level.landmarks.extend(@unsaved_landmarks())
 
+  (walk, walk_change) = @walk_again(level)
+  earlier_score = @survey.score
+  self = @carried_into(level, walk, walk_change)
+  Reloaded { earlier_score, walk_change, gone }
+}
+
+fn App.stranded_in(self, level: Level) -> Stranded? {
+  unsaved = @unsaved_landmarks()
+  at = try unsaved.find_where(landmark => not level.can_stand_at(landmark.cell))
+  Stranded { landmark: unsaved[at], newer_count: unsaved.size - 1 - at }
+}
+
+// Takes the walk in another level as far as it goes, or begins one if its start is blocked.
+fn App.walk_again(self, level: Level) -> (Walk, WalkChange) {
   descriptions = described(level)
-  is_same_walk = descriptions.has(@walk.steps[0].cell)
-  walk = if is_same_walk {
-    @walk.retraced(descriptions)
-  } else {
-    Walk.new(descriptions, level.start)
+  if not descriptions.has(@walk.steps[0].cell) {
+    return (Walk.new(descriptions, level.start), :begun_anew)
   }
 
-  var notice = "Map reloaded. Score before: {@survey.score}."
-  if not is_same_walk {
-    notice.add(" There's nowhere to stand where your walk began, so this is a new one.")
-  } else if walk.steps.size < @walk.steps.size {
-    notice.add(" Step {walk.steps.size} is blocked now, so your walk ends before it.")
-  }
+  walk = @walk.retraced(descriptions)
+  count = walk.steps.size
+  (walk, if count < @walk.steps.size { :cut_short(count) } else { :kept })
+}
 
+// The app for a reloaded level, which ends with the unsaved landmarks, and the walk in it.
+fn App.carried_into(self, take level: Level, take walk: Walk, change: WalkChange) -> App {
   count = @shown().size
   replay: Replay? = if count < walk.steps.size { Replay { count, is_playing: false } } else { none }
-  own_count = if is_same_walk { @still_put_down(level.landmarks) } else { 0 }
+  saved_count = level.landmarks.size - @unsaved_landmarks().size
+  own_count = if change is :begun_anew { 0 } else { @still_put_down(level.landmarks) }
   inherited_count = level.landmarks.size - own_count
-  self = App {
+  App {
     ..App.with_walk(level, walk),
     replay,
     saved_count,
-    save_in_doubt: @save_in_doubt,
+    save_in_doubt: copy @save_in_doubt,
     inherited_count,
     map_mode: @map_mode,
-    notice,
   }
-
-  gone
 }
 
 // How many of the last of these landmarks are the ones that were put down on this walk.

@@ -1,6 +1,6 @@
 // What f does. It reads the map file again, and says what came of that.
 import io
-import ./app { App, MapMode, Stranded }
+import ./app { App, MapMode, Reloaded, Stranded }
 import ./level { Landmark }
 import ./map_file
 
@@ -22,7 +22,7 @@ pub fn reload_map(edit app: App, map_path: Path) {
   claim after map_file.parse returned _ { App.reload called }
   claim (App.reload returned _) or app.is_only_notified(old app)
 
-  gone = app.reload(map_file.parse(read_again(map_path))) catch e {
+  reloaded = app.reload(map_file.parse(read_again(map_path))) catch e {
     reason = match e {
       io.Error(problem) => "the map can't be read: {problem}"
       map_file.MapError(mistake) => "{mistake}"
@@ -33,16 +33,34 @@ pub fn reload_map(edit app: App, map_path: Path) {
     return
   }
 
-  if not gone.is_empty() {
-    app.notice.add(" The file no longer has {gone_names(gone, app.map_mode)}.")
+  app.notice = reloaded_notice(reloaded, app.map_mode)
+}
+
+fn read_again(map_path: Path) -> Text {
+  // Reading a pipe could wait for good, and not even Ctrl-C would get the unsaved landmarks out.
+  if io.stat(map_path) is some(stat) and stat.kind != :file { fail io.error(map_path, :not_file) }
+  io.read_text(map_path)
+}
+
+fn reloaded_notice(reloaded: Reloaded, map_mode: MapMode) -> Text {
+  var notice = "Map reloaded. Score before: {reloaded.earlier_score}."
+  match reloaded.walk_change {
+    :kept => {}
+    :cut_short(step) => notice.add(" Step {step} is blocked now, so your walk ends before it.")
+    :begun_anew =>
+      notice.add(" There's nowhere to stand where your walk began, so this is a new one.")
   }
+
+  if not reloaded.gone.is_empty() {
+    notice.add(" The file no longer has {gone_names(reloaded.gone, map_mode)}.")
+  }
+
+  notice
 }
 
 fn gone_names(gone: [Landmark], map_mode: MapMode) -> Text {
-  var names = gone.last_items(max_gone_named).reversed().map(landmark => {
-    "{landmark.feature.label()}{if map_mode == :hidden { "" } else { " at {landmark.cell}" }}"
-  })
-
+  newest = gone.last_items(max_gone_named).reversed()
+  var names = newest.map(landmark => name_and_place(landmark, " at ", map_mode))
   if gone.size > names.size {
     names.push("and {(gone.size - names.size).with_commas()} more")
   }
@@ -51,8 +69,7 @@ fn gone_names(gone: [Landmark], map_mode: MapMode) -> Text {
 }
 
 fn stranded_reason(stranded: Stranded, map_mode: MapMode) -> Text {
-  // The walker may be standing there.
-  place = if map_mode == :hidden { "" } else { ", at {stranded.landmark.cell}" }
+  landmark = name_and_place(stranded.landmark, ", at ", map_mode)
   way_out = if stranded.newer_count == 0 {
     "take that landmark away with u"
   } else {
@@ -60,11 +77,11 @@ fn stranded_reason(stranded: Stranded, map_mode: MapMode) -> Text {
     "quit: u would take away {newer} first, but quitting prints them all"
   }
 
-  "there's nowhere to stand where you put {stranded.landmark.feature.label()}{place}. Change the map, or {way_out}."
+  "there's nowhere to stand where you put {landmark}. Change the map, or {way_out}."
 }
 
-fn read_again(map_path: Path) -> Text {
-  // Reading a pipe could wait for good, and not even Ctrl-C would get the unsaved landmarks out.
-  if io.stat(map_path) is some(stat) and stat.kind != :file { fail io.error(map_path, :not_file) }
-  io.read_text(map_path)
+// With the map hidden this leaves out the place, since the walker may be standing there.
+fn name_and_place(landmark: Landmark, separator: Str, map_mode: MapMode) -> Text {
+  name = landmark.feature.label()
+  if map_mode == :hidden { name } else { "{name}{separator}{landmark.cell}" }
 }

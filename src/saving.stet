@@ -23,9 +23,8 @@ pub fn save_landmarks(edit app: App, map_path: Path) {
   // A save that's refused, or that surely left the file alone, makes no difference later.
   claim (save returned _) or (save failed SaveInDoubt(_)) or app.is_only_notified(old app)
 
-  if app.unsaved_landmarks().is_empty() {
-    return app.notice.add("There's no new landmark to save.")
-  }
+  count = app.unsaved_landmarks().size
+  if count == 0 { return app.notice.add("There's no new landmark to save.") }
 
   save(map_path, app.level.value, app.save_in_doubt, app.unsaved_landmarks()) catch e {
     if e is SaveInDoubt(in_doubt) { app.mark_in_doubt(in_doubt) }
@@ -38,6 +37,7 @@ pub fn save_landmarks(edit app: App, map_path: Path) {
   }
 
   app.mark_saved()
+  app.notice = "Saved {count.with_noun("landmark", "landmarks")} in the map file."
 }
 
 // The file is read again, since its author may have it open in an editor too. A save that fails
