@@ -27,6 +27,24 @@ pub data Advice {
   selected: Size = 0,
 }
 
+// The same walk without the newest landmark. As on the screen, "was" always means without that.
+pub data Was {
+  walk: Walk,
+  // Whether it rules out any of the real walk's candidates. That's too slow to ask in every frame.
+  is_telling: Bool,
+}
+
+fn Was.new(take walk: Walk, now: Walk) -> Was { Was { is_telling: is_telling(walk, now), walk } }
+
+fn is_telling(was: Walk, now: Walk) -> Bool { not was.candidates.has_all(now.candidates.value) }
+
+// Takes the step that the real walk has just taken.
+fn Was.caught_up(take self, now: Walk) -> Was {
+  var walk = take @walk
+  walk.repeat(now.last())
+  Was.new(walk, now)
+}
+
 pub type App {
   pub readonly level: Frozen<Level>,
   pub readonly survey: Frozen<Survey>,
@@ -34,10 +52,7 @@ pub type App {
   // taking a landmark away needs no second survey.
   earlier_scores: Map<Size, Score>,
   pub readonly walk: Walk,
-  // The same walk without the newest landmark, if there's a landmark.
-  pub readonly before: Walk?,
-  // Whether `before` rules out any of the walk's candidates. That's too slow to ask in every frame.
-  is_before_telling: Bool,
+  pub readonly was: Was?,
   pub readonly replay: Replay? = none,
   // The level's first landmarks are in its file, and this is how many.
   pub readonly saved_count: Size,
@@ -63,14 +78,14 @@ pub type App {
   }
   claim @level.landmarks.is_empty() or @earlier_scores.has(@level.landmarks.size - 1)
   // The two walks that are compared differ in the newest landmark, and in nothing else.
-  claim (@before is none) == @level.landmarks.is_empty()
-  claim if @before is some(before) {
-    before.steps.size == @walk.steps.size
-      and before.follows(@walk)
-      and (every cell: Cell { before.descriptions.has(cell) == @level.can_stand_at(cell) })
-      and identical(before.descriptions.value, describe.all_places(without_newest(@level.value)))
+  claim (@was is none) == @level.landmarks.is_empty()
+  claim if @was is some(was) {
+    was.walk.steps.size == @walk.steps.size
+      and was.walk.follows(@walk)
+      and (every cell: Cell { was.walk.descriptions.has(cell) == @level.can_stand_at(cell) })
+      and identical(was.walk.descriptions.value, describe.all_places(was_level(@level.value)))
   }
-  claim @is_before_telling == is_telling(@before, @walk)
+  claim if @was is some(was) { was.is_telling == is_telling(was.walk, @walk) }
   // Advice is about the level as it is now, and a search goes on only while it has a place to try.
   claim if @advice is some(open) {
     identical(open.search.level, @level) and not (open.is_searching and open.search.is_complete())
@@ -98,21 +113,20 @@ fn App.with_walk(take level: Level, take walk: Walk) -> App {
   proved require identical(walk.descriptions.value, describe.all_places(level))
   proved require every cell: Cell { walk.descriptions.has(cell) == level.can_stand_at(cell) }
 
-  before = walk_without_newest(level, walk)
+  was = retrace_was(level, walk)
 
   // A survey takes about half the time of loading a level, so the two are done side by side.
-  (found, score_before) = parallel.both_complete(
+  (found, was_score) = parallel.both_complete(
     () => survey.of(walk.descriptions.value),
-    () => before.map(earlier => survey.of(earlier.descriptions.value).score),
+    () => was.map(earlier => survey.of(earlier.walk.descriptions.value).score),
   )
 
   var earlier_scores = Map<Size, Score>()
-  if score_before is some(score) { earlier_scores[level.landmarks.size - 1] = score }
+  if was_score is some(score) { earlier_scores[level.landmarks.size - 1] = score }
   App {
     survey: Frozen.of(found),
     earlier_scores,
-    is_before_telling: is_telling(before, walk),
-    before,
+    was,
     walk,
     saved_count: level.landmarks.size,
     inherited_count: level.landmarks.size,
@@ -128,23 +142,18 @@ fn with_first(level: Level, count: Size) -> Level {
   Level { ..level, landmarks: level.landmarks.first_items(count) }
 }
 
-fn without_newest(level: Level) -> Level { with_first(level, max(level.landmarks.size - 1, 0)) }
+fn was_level(level: Level) -> Level { with_first(level, max(level.landmarks.size - 1, 0)) }
 
-fn walk_without_newest(level: Level, walk: Walk) -> Walk? {
+fn retrace_was(level: Level, walk: Walk) -> Was? {
   proved require every cell: Cell { walk.descriptions.has(cell) == level.can_stand_at(cell) }
 
   if level.landmarks.is_empty() { return none }
-  walk.retraced(described(without_newest(level)))
+  Was.new(walk.retraced(described(was_level(level))), walk)
 }
 
-fn is_telling(before: Walk?, walk: Walk) -> Bool {
-  before is some(earlier) and not earlier.candidates.has_all(walk.candidates.value)
-}
-
-// The level's score without its newest landmark, if it has one.
-pub fn App.score_before(self) -> Score? {
+pub fn App.was_score(self) -> Score? {
   claim (result is none) == @level.landmarks.is_empty()
-  claim if result is some(score) { score == score_of(without_newest(@level.value)) }
+  claim if result is some(score) { score == score_of(was_level(@level.value)) }
 
   if @level.landmarks.is_empty() { none } else { @earlier_scores[@level.landmarks.size - 1] }
 }
@@ -155,11 +164,14 @@ pub fn App.shown(self) -> [Step] { @walk.steps[..(@replay?.count else @walk.step
 // The place of the step that's on the screen.
 pub fn App.here(self) -> Cell { @walk.steps[@shown().size - 1].cell }
 
-// Places that sound alike now may not have without the newest landmark, and then `before` says
+// Places that sound alike now may not have without the newest landmark, and then Was says
 // which of them is the true one. That's no secret if the designer put the landmark down on this
 // very walk.
-pub fn App.is_before_a_giveaway(self) -> Bool {
-  @map_mode == :hidden and @level.landmarks.size <= @inherited_count and @is_before_telling
+pub fn App.is_was_a_giveaway(self) -> Bool {
+  @map_mode == :hidden
+    and @level.landmarks.size <= @inherited_count
+    and @was is some(was)
+    and was.is_telling
 }
 
 // In a replay this only skips to the end, so that a stray key can't change the walk.
@@ -171,8 +183,7 @@ pub fn App.go(edit self, direction: Direction) {
     return @notice.add("Bump. The way {direction.name} is blocked.")
   }
 
-  if edit @before is some(before) { before.repeat(@walk.last()) }
-  @is_before_telling = is_telling(@before, @walk)
+  if @was.take() is some(was) { @was = was.caught_up(@walk) }
 }
 
 // Shows that map, or hides it if it's the one that's showing.
@@ -184,8 +195,7 @@ fn App.start_at(edit self, cell: Cell) {
   @replay = none
   @inherited_count = @level.landmarks.size
   @walk = Walk.new(@walk.descriptions, cell)
-  @before = @before.map(before => Walk.new(before.descriptions, cell))
-  @is_before_telling = is_telling(@before, @walk)
+  @was = @was.map(was => Was.new(Walk.new(was.walk.descriptions, cell), @walk))
 }
 
 // Forgets the walk, and starts another at the step that's shown.
@@ -255,9 +265,10 @@ fn App.replay_hint(self) -> Text {
 fn App.put_down(edit self, landmark: Landmark) {
   @earlier_scores[@level.landmarks.size] = @survey.score
   @level.edit_value(level => level.landmarks.push(landmark))
-  @before = @walk
-  @walk = @walk.retraced(described(@level.value))
-  @is_before_telling = is_telling(@before, @walk)
+  @was = none  // This frees its descriptions before the new ones are made.
+  earlier = @walk
+  @walk = earlier.retraced(described(@level.value))
+  @was = Was.new(earlier, @walk)
   @survey = Frozen.of(survey.of(@walk.descriptions.value))
   @next_worst = 0
   @advice = none
@@ -271,7 +282,7 @@ pub fn App.undo_landmark(edit self) {
     if old @unsaved_landmarks().is_empty() {
       old @level.value
     } else {
-      without_newest(old @level.value)
+      was_level(old @level.value)
     },
   )
   claim @walk.steps.size == old @walk.steps.size and @walk.follows(old @walk)
@@ -286,13 +297,12 @@ pub fn App.undo_landmark(edit self) {
 
   _ = @earlier_scores.swap_remove(@level.landmarks.size)
   @inherited_count = min(@inherited_count, @level.landmarks.size)
-  @walk = @before else panic("a level with a landmark has a walk without it")
-  @before = walk_without_newest(@level.value, @walk)
-  if @before is some(before) and not @earlier_scores.has(@level.landmarks.size - 1) {
-    @earlier_scores[@level.landmarks.size - 1] = survey.of(before.descriptions.value).score
+  @walk = (@was.take() else panic("a level with a landmark has a Was")).walk
+  @was = retrace_was(@level.value, @walk)
+  if @was is some(was) and not @earlier_scores.has(@level.landmarks.size - 1) {
+    @earlier_scores[@level.landmarks.size - 1] = survey.of(was.walk.descriptions.value).score
   }
 
-  @is_before_telling = is_telling(@before, @walk)
   @survey = Frozen.of(survey.of(@walk.descriptions.value))
   @next_worst = 0
   @advice = none

@@ -29,7 +29,7 @@ test "an unsaved landmark is kept, and can be saved after a reload" {
   write_map(open_doors)
   expect rig.press("s").contains("Not saved: the map in the file has changed")
   screen = rig.press("f")
-  expect counts(rig.app.before) == [7, 4, 2, 2] and counts(rig.app.walk) == [3, 2, 1, 1]
+  expect counts(rig.app.was?.walk) == [7, 4, 2, 2] and counts(rig.app.walk) == [3, 2, 1, 1]
   expect screen.contains("Score: worst 2 steps at 12 places, 141 with a look-alike")
   expect screen.contains("newest landmark: worst 7 steps at 8 places, 171 with a look-alike")
   expect rig.press("s").contains("Saved 1 landmark") and rig.app.unsaved_landmarks().is_empty()

@@ -152,7 +152,7 @@ test "after any edits, a reload gives the model's words, counts and scores" (see
     var world = World { ..loaded, landmarks: loaded.landmarks + unsaved }
     expect_as_modeled(rig.app.walk, rig.app.survey.score, world, moves)
     if world.landmarks.pop() is not none {
-      expect_as_modeled(rig.app.before, rig.app.score_before(), world, moves)
+      expect_as_modeled(rig.app.was?.walk, rig.app.was_score(), world, moves)
     }
 
     expect rig.app.unsaved_landmarks().size == unsaved.size

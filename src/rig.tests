@@ -155,7 +155,7 @@ pub fn counts(walk: Walk?) -> List<Size> {
 pub fn expect_up_to_date(app: App) {
   var fresh = App.new(Level { ..app.level.value, start: app.walk.steps[0].cell })
   for direction in app.walk.steps.filter_map(step => step.direction) { fresh.go(direction) }
-  expect app.walk == fresh.walk and app.before == fresh.before and app.survey == fresh.survey
-  expect app.score_before() == fresh.score_before()
+  expect app.walk == fresh.walk and app.was == fresh.was and app.survey == fresh.survey
+  expect app.was_score() == fresh.was_score()
   expect app.shown() == fresh.walk.steps[..app.shown().size]
 }

@@ -51,12 +51,12 @@ table arrow_key(direction: Direction) -> Key {
   :west  => :left
 }
 
-// What the screen may say about the walk without the newest landmark.
-type Was = no_landmark | withheld | shown(read Walk)
+// What the screen may say about Was.
+type WasDisplay = no_landmark | withheld | shown(read Walk)
 
-fn was(app: App) -> Was {
-  if app.is_before_a_giveaway() { return :withheld }
-  if app.before is some(before) { :shown(before) } else { :no_landmark }
+fn was_display(app: App) -> WasDisplay {
+  if app.is_was_a_giveaway() { return :withheld }
+  if app.was is some(was) { :shown(was.walk) } else { :no_landmark }
 }
 
 // This runs again after every key or timer, so the state changes only inside a handler.
@@ -69,7 +69,7 @@ pub fn show(edit app: App, map_path: Path) {
   if app.map_mode == :confusion { scores(app) }
   if app.advice is not none { return advice_view.show(edit app) }
 
-  before = was(app)
+  was = was_display(app)
   ui.with_size((_, rows) => {
     // The log gives up a row to the score.
     map_rows = max(rows - rows_beside_map + if app.map_mode == :confusion { 1 } else { 0 }, 3)
@@ -79,10 +79,10 @@ pub fn show(edit app: App, map_path: Path) {
       :confusion => map_view.show_confusion(app.level.value, app.survey.value, app.here(), map_rows)
     }
 
-    ui.panel(log_title(app), height: :fill, padding: (1, 0), () => walk_log(app.shown(), before))
+    ui.panel(log_title(app), height: :fill, padding: (1, 0), () => walk_log(app.shown(), was))
   })
 
-  summary(app.walk, before)
+  summary(app.walk, was)
   ui.text(app.notice, style: Style { color: :cyan, bold: true })
   handle_keys(edit app, map_path)
   for line in help { help_line(line) }
@@ -93,7 +93,7 @@ pub fn show(edit app: App, map_path: Path) {
 fn scores(app: App) {
   // A preview's own score is in the list.
   ui.text("{if app.suggestion() is none { "Score" } else { "Score now" }}: {app.survey.score}")
-  if app.score_before() is some(score) {
+  if app.was_score() is some(score) {
     ui.text("Without the newest landmark: {score}", style: Style { dim: true })
   }
 }
@@ -175,13 +175,13 @@ fn log_title(app: App) -> Text {
   "{title}, before and after adding {newest.feature.label()}"
 }
 
-fn walk_log(steps: [Step], before: Was) {
-  heading = if before is :no_landmark { "Fits" } else { "Was→Fits" }
-  count_width = max(heading.char_count(), candidate_counts(steps, before, 0).char_count())
+fn walk_log(steps: [Step], was: WasDisplay) {
+  heading = if was is :no_landmark { "Fits" } else { "Was→Fits" }
+  count_width = max(heading.char_count(), candidate_counts(steps, was, 0).char_count())
   log_row("Step", heading.pad_start(count_width), "", Style { dim: true })
   ui.scroll_list("log", steps.size, follows_end: true, takes_focus: false, number => {
     step = steps[number]
-    counts = candidate_counts(steps, before, number).pad_start(count_width)
+    counts = candidate_counts(steps, was, number).pad_start(count_width)
     style = Style { bold: number == steps.size - 1 }
     log_row("{number} {move_name(step)}", counts, step.description, style)
   })
@@ -190,9 +190,9 @@ fn walk_log(steps: [Step], before: Was) {
   if ui.has_changed("steps", "{steps.size}") { ui.scroll_to("log", steps.size - 1) }
 }
 
-fn candidate_counts(steps: [Step], before: Was, number: Size) -> Text {
+fn candidate_counts(steps: [Step], was: WasDisplay, number: Size) -> Text {
   now = steps[number].candidate_count
-  match before {
+  match was {
     :no_landmark => "{now}"
     :withheld => "?→{now}"
     :shown(earlier) => "{earlier.steps[number].candidate_count}→{now}"
@@ -211,9 +211,9 @@ fn move_name(step: Step) -> Text {
   if step.direction is some(direction) { direction.name } else { "start" }
 }
 
-fn summary(walk: Walk, before: Was) {
-  if before is not :no_landmark {
-    words = if before is :shown(earlier) {
+fn summary(walk: Walk, was: WasDisplay) {
+  if was is not :no_landmark {
+    words = if was is :shown(earlier) {
       "{outcome(earlier)}. {confusion(earlier)}"
     } else {
       "hidden, since it would give away where you are. Press m to see it."
