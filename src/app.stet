@@ -108,23 +108,15 @@ pub fn App.new(take level: Level) -> App {
   App.with_walk(level, walk)
 }
 
-// Works out all the rest from a level and a walk in it.
+// An app that has just this level and this walk in it, with every landmark saved.
 fn App.with_walk(take level: Level, take walk: Walk) -> App {
   proved require identical(walk.descriptions.value, describe.all_places(level))
   proved require every cell: Cell { walk.descriptions.has(cell) == level.can_stand_at(cell) }
 
-  was = retrace_was(level, walk)
-
-  // A survey takes about half the time of loading a level, so the two are done side by side.
-  (found, was_score) = parallel.both_complete(
-    () => survey.of(walk.descriptions.value),
-    () => was.map(earlier => survey.of(earlier.walk.descriptions.value).score),
-  )
-
   var earlier_scores = Map<Size, Score>()
-  if was_score is some(score) { earlier_scores[level.landmarks.size - 1] = score }
+  (found, was) = survey_and_was(level, walk, none, edit earlier_scores)
   App {
-    survey: Frozen.of(found),
+    survey: found,
     earlier_scores,
     was,
     walk,
@@ -132,6 +124,30 @@ fn App.with_walk(take level: Level, take walk: Walk) -> App {
     inherited_count: level.landmarks.size,
     level: Frozen.of(level),
   }
+}
+
+// Works out what follows from a new or changed level, given the walk in it, and adds Was's score to
+// `earlier_scores`. All of that is slow, so a caller that has Was's walk already passes it in.
+fn survey_and_was(
+  level: Level,
+  walk: Walk,
+  take known_was: Walk?,
+  edit earlier_scores: Map<Size, Score>,
+) -> (Frozen<Survey>, Was?) {
+  proved require every cell: Cell { walk.descriptions.has(cell) == level.can_stand_at(cell) }
+
+  if level.landmarks.is_empty() { return (Frozen.of(survey.of(walk.descriptions.value)), none) }
+  was_walk = known_was else walk.retraced(described(was_level(level)))
+  known_score = earlier_scores.get(level.landmarks.size - 1)
+
+  // A survey takes about half the time of loading a level, so the two are done side by side.
+  (found, was_score) = parallel.both_complete(
+    () => survey.of(walk.descriptions.value),
+    () => known_score else survey.of(was_walk.descriptions.value).score,
+  )
+
+  earlier_scores[level.landmarks.size - 1] = was_score
+  (Frozen.of(found), Was.new(was_walk, walk))
 }
 
 fn described(level: Level) -> Descriptions { Frozen.of(describe.all_places(level)) }
@@ -143,13 +159,6 @@ fn with_first(level: Level, count: Size) -> Level {
 }
 
 fn was_level(level: Level) -> Level { with_first(level, max(level.landmarks.size - 1, 0)) }
-
-fn retrace_was(level: Level, walk: Walk) -> Was? {
-  proved require every cell: Cell { walk.descriptions.has(cell) == level.can_stand_at(cell) }
-
-  if level.landmarks.is_empty() { return none }
-  Was.new(walk.retraced(described(was_level(level))), walk)
-}
 
 pub fn App.was_score(self) -> Score? {
   claim (result is none) == @level.landmarks.is_empty()
@@ -262,17 +271,22 @@ fn App.replay_hint(self) -> Text {
   "Press r to replay the walk{if @walk.steps.size == 1 { " once it has a step" } else { "" }}."
 }
 
+// The advice and the turn of the worst places are about the level as it is, so they can't outlast
+// it.
+fn App.prepare_to_change_level(edit self) {
+  @advice = none
+  @next_worst = 0
+  @pause()
+}
+
 fn App.put_down(edit self, landmark: Landmark) {
+  @prepare_to_change_level()
   @earlier_scores[@level.landmarks.size] = @survey.score
   @level.edit_value(level => level.landmarks.push(landmark))
   @was = none  // This frees its descriptions before the new ones are made.
-  earlier = @walk
-  @walk = earlier.retraced(described(@level.value))
-  @was = Was.new(earlier, @walk)
-  @survey = Frozen.of(survey.of(@walk.descriptions.value))
-  @next_worst = 0
-  @advice = none
-  @pause()
+  was_walk = @walk
+  @walk = was_walk.retraced(described(@level.value))
+  (@survey, @was) = survey_and_was(@level.value, @walk, was_walk, edit @earlier_scores)
 }
 
 pub fn App.undo_landmark(edit self) {
@@ -290,6 +304,7 @@ pub fn App.undo_landmark(edit self) {
   newest =
     @unsaved_landmarks().last() else return @notice.add("There's no unsaved landmark to take away.")
   @notice = "Took away {newest.feature.label()}."
+  @prepare_to_change_level()
   _ = @level.edit_value(level => level.landmarks.pop())
   if @save_in_doubt is some(save) {
     @save_in_doubt = save.of_oldest(@level.landmarks.size - @saved_count)
@@ -298,15 +313,7 @@ pub fn App.undo_landmark(edit self) {
   _ = @earlier_scores.swap_remove(@level.landmarks.size)
   @inherited_count = min(@inherited_count, @level.landmarks.size)
   @walk = (@was.take() else panic("a level with a landmark has a Was")).walk
-  @was = retrace_was(@level.value, @walk)
-  if @was is some(was) and not @earlier_scores.has(@level.landmarks.size - 1) {
-    @earlier_scores[@level.landmarks.size - 1] = survey.of(was.walk.descriptions.value).score
-  }
-
-  @survey = Frozen.of(survey.of(@walk.descriptions.value))
-  @next_worst = 0
-  @advice = none
-  @pause()
+  (@survey, @was) = survey_and_was(@level.value, @walk, none, edit @earlier_scores)
 }
 
 // The oldest unsaved landmark at a place where a map has nowhere to stand, and how many were put
