@@ -8,7 +8,7 @@ import ./level { Feature, Landmark, Level }
 import ./score { Score }
 import ./survey { Survey }
 
-const max_listed = 5
+pub const max_listed = 5
 
 // A place for the landmark, and the survey that the level would have with it there.
 pub data Suggestion { cell: Cell, survey: Frozen<Survey> }

@@ -1,13 +1,10 @@
 // The screen while advice is being searched for or listed, and the few keys that work there.
 import extra/term_ui as ui
 import extra/tui { Style }
-import ./advice { Search }
+import ./advice { Search, max_listed }
 import ./app { App }
+import ./layout
 import ./map_view
-import ./view
-
-// The list's five entries and its border, and the map's own border.
-const rows_beside_map = 9
 
 pub fn show(edit app: App) {
   claim never uses files
@@ -16,21 +13,24 @@ pub fn show(edit app: App) {
   advice = app.advice else return
   suggestion = app.suggestion()
   ui.with_size((_, rows) => {
-    map_rows = max(rows - rows_beside_map, 3)
+    map_rows = layout.map_rows(rows, max_listed)
     survey = suggestion?.survey else app.survey
     map_view.show_confusion(app.level.value, survey.value, app.here(), map_rows, suggestion?.cell)
     if advice.is_searching { progress(advice.search) } else { list(advice.search, advice.selected) }
   })
 
   if suggestion is not none {
-    view.help_line([
+    layout.help_line([
       ("Up/Down", "preview another place"),
       ("Enter", "add it at {map_view.proposal.text}"),
       ("Escape", "close"),
       ("q", "quit"),
     ])
   } else {
-    view.help_line([("Escape", if advice.is_searching { "stop" } else { "close" }), ("q", "quit")])
+    layout.help_line([
+      ("Escape", if advice.is_searching { "stop" } else { "close" }),
+      ("q", "quit"),
+    ])
   }
 }
 

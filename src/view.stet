@@ -1,17 +1,16 @@
 // What the screen shows, and what each key does.
 import extra/term_ui as ui
-import extra/tui { Key, Run, Style }
+import extra/tui { Key, Style }
 import ./advice_view
-import ./app { App, Purpose }
+import ./app { App, MapMode, Purpose }
 import ./grid { Direction }
+import ./layout
 import ./level { Feature, Sound }
 import ./map_view
 import ./reloading
 import ./saving
 import ./walk { Step, Walk }
 
-// The map leaves room for its own border and for the last step or two of the log.
-const rows_beside_map = 8
 pub const replay_pace = 700ms
 
 const help: List<List<(Text, Text)>> = [
@@ -71,8 +70,7 @@ pub fn show(edit app: App, map_path: Path) {
 
   was = was_display(app)
   ui.with_size((_, rows) => {
-    // The log gives up a row to the score.
-    map_rows = max(rows - rows_beside_map + if app.map_mode == :confusion { 1 } else { 0 }, 3)
+    map_rows = layout.map_rows(rows, min_log_rows(app.map_mode))
     match app.map_mode {
       :hidden => {}
       :candidates => map_view.show_candidates(app.level.value, app.walk, app.shown().size, map_rows)
@@ -85,8 +83,15 @@ pub fn show(edit app: App, map_path: Path) {
   summary(app.walk, was)
   ui.text(app.notice, style: Style { color: :cyan, bold: true })
   handle_keys(edit app, map_path)
-  for line in help { help_line(line) }
+  for line in help { layout.help_line(line) }
   if app.choosing_for is some(purpose) { landmark_menu(edit app, purpose) }
+}
+
+// The log's heading and its last step or two. The score above the confusion map takes a row from
+// the screen, and it's the log that gives that up, so that both maps are drawn at the same height.
+table min_log_rows(map_mode: MapMode) -> Size {
+  :hidden or :candidates => 4
+  :confusion             => 3
 }
 
 // These go above the map, where the menu can't cover them.
@@ -123,16 +128,6 @@ fn handle_keys(edit app: App, map_path: Path) {
   if ui.is_pressed(:char('s')) { saving.save_landmarks(edit app, map_path) }
   if ui.is_pressed(:char('f')) { reloading.reload_map(edit app, map_path) }
   if ui.is_pressed(:char('q')) { ui.quit() }
-}
-
-pub fn help_line(keys: [(Text, Text)]) {
-  var runs = List<Run>()
-  for (key, action) in keys {
-    runs.push(Run { text: key, style: Style { bold: true } })
-    runs.push(Run { text: " {action}  ", style: Style { dim: true } })
-  }
-
-  ui.styled_text(runs)
 }
 
 table menu_title(purpose: Purpose) -> Str {
