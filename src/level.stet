@@ -79,8 +79,10 @@ pub data Level {
   landmarks: List<Landmark> = [],
 }
 
-pub fn Level.can_stand_at(self, cell: Cell) -> Bool {
-  @tiles.get(cell) is some(tile) and tile.terrain is :floor(_) | :open_door | :closed_door(_)
+pub fn Level.can_stand_at(self, cell: Cell) -> Bool { has_footing(@tiles, cell) }
+
+pub fn has_footing(tiles: Map<Cell, Tile>, cell: Cell) -> Bool {
+  tiles.get(cell) is some(tile) and tile.terrain is :floor(_) | :open_door | :closed_door(_)
 }
 
 pub fn Level.terrain_beside(self, cell: Cell, direction: Direction) -> Terrain {

@@ -1,7 +1,7 @@
 // Reads a map file, whose format is in README.md.
 import unicode
 import ./grid { Cell }
-import ./level { Feature, Landmark, Level, Muffling, Sound, Terrain, Tile, Volume }
+import ./level { Feature, Landmark, Level, Muffling, Sound, Terrain, Tile, Volume, has_footing }
 
 // `line` counts from 1, and is none if the file as a whole is at fault.
 pub data MapError { line: Int?, message: Text }
@@ -25,42 +25,31 @@ type Draft {
 pub fn parse(text: Str) -> Level {
   var draft = Draft {}
   lines = text.trim_prefix("\u{feff}").lines()
-  gap = first_gap(lines)
+  rows = span_of_rows(lines)
   for index, line in lines {
-    if gap == index {
-      fail MapError {
-        line: index + 1,
-        message: "expected a row that begins with |, since the rows have to stand together",
-      }
-    }
-
-    draft.read_line(index + 1, line) catch mistake {
+    is_among_rows = rows is some((first, last)) and first <= index <= last
+    draft.read_line(index + 1, line, is_among_rows) catch mistake {
       fail MapError { line: index + 1, message: mistake.message }
     }
   }
 
-  var level = Level {
-    tiles: draft.tiles(),
+  tiles = draft.tiles()
+  start = draft.find_start(tiles)
+  for (line, landmark) in draft.landmarks { check_standing(tiles, landmark.cell, line) }
+  Level {
+    tiles,
     columns: draft.rows.map(row => row.1.char_count()).max() else 0,
     rows: draft.rows.size,
-    start: Cell { column: 1, row: 1 },
+    start,
+    landmarks: draft.landmarks.map(((_, landmark)) => landmark),
   }
-
-  level.start = draft.find_start(level)
-  for (line, landmark) in draft.landmarks {
-    check_standing(level, landmark.cell, line)
-    level.landmarks.push(landmark)
-  }
-
-  level
 }
 
-// The first line that's between two rows and isn't one. A row that has lost its | can look like a
-// comment, so not even those may be skipped there.
-fn first_gap(lines: [Str]) -> Size? {
+// The positions of the first row and the last, if there are any rows.
+fn span_of_rows(lines: [Str]) -> (Size, Size)? {
   first = try lines.find_where(line => row_in(line) is not none)
   last = try lines.find_last_where(line => row_in(line) is not none)
-  first + try lines[first..last].find_where(line => row_in(line) is none)
+  (first, last)
 }
 
 fn row_in(line: Str) -> Str? { line.trim().strip_prefix("|") }
@@ -72,8 +61,8 @@ pub fn landmark_line(landmark: Landmark) -> Text {
   }
 }
 
-fn Draft.read_line(edit self, number: Int, line: Str) {
-  if row_in(line) is some(row) { return @rows.push((number, row)) }
+fn Draft.read_line(edit self, number: Int, line: Str, is_among_rows: Bool) {
+  if is_among_rows { return @read_row(number, line) }
   if line.is_blank() or line.trim().starts_with("#") { return }
 
   words = line.words().list()
@@ -92,6 +81,16 @@ fn Draft.read_line(edit self, number: Int, line: Str) {
     }
     else => fail Mistake { message: "expected {usage(words[0])}" }
   }
+}
+
+// Every line from the first row to the last has to be a row. One that has lost its | can look like
+// a comment, so not even those may be skipped there.
+fn Draft.read_row(edit self, number: Int, line: Str) {
+  row = row_in(line) else fail Mistake {
+    message: "expected a row that begins with |, since the rows have to stand together",
+  }
+
+  @rows.push((number, row))
 }
 
 table usage(keyword: Str) -> Str {
@@ -175,21 +174,21 @@ fn Draft.tiles(self) -> Map<Cell, Tile> {
   tiles
 }
 
-fn Draft.find_start(self, level: Level) -> Cell {
+fn Draft.find_start(self, tiles: Map<Cell, Tile>) -> Cell {
   if @start is some((line, cell)) {
-    check_standing(level, cell, line)
+    check_standing(tiles, cell, line)
     return cell
   }
 
-  for cell, _ in level.tiles {
-    if level.can_stand_at(cell) { return cell }
+  for cell, _ in tiles {
+    if has_footing(tiles, cell) { return cell }
   }
 
   fail MapError { line: none, message: "the map has nowhere to stand" }
 }
 
-fn check_standing(level: Level, cell: Cell, line: Int) {
-  if not level.can_stand_at(cell) {
+fn check_standing(tiles: Map<Cell, Tile>, cell: Cell, line: Int) {
+  if not has_footing(tiles, cell) {
     fail MapError { line, message: "there's nowhere to stand at {cell}" }
   }
 }
