@@ -191,7 +191,7 @@ fn Partition.refine(edit self, neighbors: [Neighbors], changed: [Size], round: S
   claim @group_of.size == old @group_of.size
   claim is_split_by_surroundings(old @group_of, neighbors, @group_of)
   claim is_pending(@group_of, neighbors, result)
-  claim keeps_dates(old self, self, round)
+  claim keeps_alone_since(old self, self, round)
 
   affected = next_to(neighbors, changed)
   proof only_the_affected_split(@group_of, neighbors, changed, affected)
@@ -276,7 +276,7 @@ fn surroundings(group_of: [Size], neighbors: [Neighbors], place: Size) -> Surrou
 fn Partition.split_off(edit self, part: [Size], round: Size) -> Bool {
   proved require is_in_one_group(@group_of, part)
   claim is_split_off(old @group_of, @group_of, part)
-  claim @groups.size >= old @groups.size and keeps_dates(old self, self, round)
+  claim @groups.size >= old @groups.size and keeps_alone_since(old self, self, round)
   claim every place in 0..@group_of.size {
     @group_of[place]
       == if result and part.has(place) { old @groups.size } else { old @group_of[place] }

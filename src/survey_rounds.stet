@@ -103,7 +103,7 @@ spec fn is_split_by_surroundings(was: [Size], neighbors: [Neighbors], now: [Size
 }
 
 // A place that was alone keeps its round, and one that has become so gets this one.
-spec fn keeps_dates(was: Partition, now: Partition, round: Size) -> Bool {
+spec fn keeps_alone_since(was: Partition, now: Partition, round: Size) -> Bool {
   now.group_of.size == was.group_of.size and every place in 0..was.group_of.size {
     now.alone_since(place) == was.alone_since(place)
       or (was.alone_since(place) is none and now.alone_since(place) == round)
@@ -344,7 +344,7 @@ proof fn one_more_step(
     == same_surroundings(group_of, neighbors, a, b)
 
   if stay_alike(descriptions, cells[a], cells[b], steps + 1) {
-    alike_for_fewer(descriptions, cells[a], cells[b], steps)
+    alike_one_step_fewer(descriptions, cells[a], cells[b], steps)
   }
 
   prove every way: Direction {
@@ -359,31 +359,32 @@ proof fn one_more_step(
   }
 }
 
-proof fn alike_for_fewer(descriptions: Map<Cell, Text>, a: Cell, b: Cell, steps: Int) {
+// Places that stay alike for a number of steps also do for one step fewer.
+proof fn alike_one_step_fewer(descriptions: Map<Cell, Text>, a: Cell, b: Cell, steps: Int) {
   require steps >= 0
   claim if stay_alike(descriptions, a, b, steps + 1) { stay_alike(descriptions, a, b, steps) }
   decreases steps
 
   if steps > 0 {
-    alike_for_fewer(
+    alike_one_step_fewer(
       descriptions,
       after_key(descriptions, a, :north),
       after_key(descriptions, b, :north),
       steps - 1,
     )
-    alike_for_fewer(
+    alike_one_step_fewer(
       descriptions,
       after_key(descriptions, a, :east),
       after_key(descriptions, b, :east),
       steps - 1,
     )
-    alike_for_fewer(
+    alike_one_step_fewer(
       descriptions,
       after_key(descriptions, a, :south),
       after_key(descriptions, b, :south),
       steps - 1,
     )
-    alike_for_fewer(
+    alike_one_step_fewer(
       descriptions,
       after_key(descriptions, a, :west),
       after_key(descriptions, b, :west),
@@ -401,7 +402,7 @@ proof fn next_round_is_right(
   round: Size,
 ) {
   require lists_places(descriptions, cells), are_neighbors(cells, neighbors), round >= 1
-  require is_round(descriptions, cells, was, round - 1), keeps_dates(was, now, round)
+  require is_round(descriptions, cells, was, round - 1), keeps_alone_since(was, now, round)
   require is_split_by_surroundings(was.group_of, neighbors, now.group_of)
   claim is_round(descriptions, cells, now, round)
 
@@ -451,14 +452,21 @@ proof fn groups_last(
   }
 }
 
-proof fn alike_for_less(descriptions: Map<Cell, Text>, a: Cell, b: Cell, steps: Int, more: Int) {
+// Places that stay alike for `more` steps also do for any smaller number.
+proof fn alike_on_shorter_walks(
+  descriptions: Map<Cell, Text>,
+  a: Cell,
+  b: Cell,
+  steps: Int,
+  more: Int,
+) {
   require 0 <= steps <= more, stay_alike(descriptions, a, b, more)
   claim stay_alike(descriptions, a, b, steps)
   decreases more
 
   if more > steps {
-    alike_for_fewer(descriptions, a, b, more - 1)
-    alike_for_less(descriptions, a, b, steps, more - 1)
+    alike_one_step_fewer(descriptions, a, b, more - 1)
+    alike_on_shorter_walks(descriptions, a, b, steps, more - 1)
   }
 }
 
@@ -484,7 +492,7 @@ proof fn what_is_left_is_endless(
   ) is some(twin) {
     prove every steps: Size { stay_alike(descriptions, cells[place], cells[twin], steps) } by {
       groups_last(descriptions, cells, neighbors, partition, round, round + steps)
-      alike_for_less(descriptions, cells[place], cells[twin], steps, round + steps)
+      alike_on_shorter_walks(descriptions, cells[place], cells[twin], steps, round + steps)
     }
   }
 }
