@@ -1,9 +1,10 @@
 // Draws the level, once the designer has asked to see it.
 import extra/term_ui as ui
 import extra/tui { Frame, Run, Style }
+import ./confusion { Confusion }
 import ./grid { Cell }
 import ./level { Level, Tile }
-import ./survey { Confusion, Survey }
+import ./survey { Survey }
 import ./walk { Walk }
 
 const walker = Run { text: "@ ", style: Style { color: :green, reverse: true, bold: true } }

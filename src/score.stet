@@ -1,6 +1,6 @@
 // Sums up a confusion map in three figures, so that two levels can be compared.
+import ./confusion { Confusion }
 import ./grid { Cell }
-import ./survey { Confusion }
 
 // With no look-alikes, all three are 0.
 pub data Score {
@@ -24,7 +24,7 @@ pub fn of(confusion: Map<Cell, Confusion>) -> Score {
   claim is_score_of(confusion.values(), result)
 
   alike = confusion.values().filter(found => found != :steps(0))
-  worst = alike.max_by(found => severity(found)) else :steps(0)
+  worst = alike.max_by(found => found.severity()) else :steps(0)
   Score { worst, worst_count: alike.count(found => found == worst), alike_count: alike.size }
 }
 
@@ -42,7 +42,7 @@ pub spec fn is_score_of(places: [Confusion], score: Score) -> Bool {
 // Lower is better.
 pub type Rank = (Int, Size, Size)
 
-pub fn Score.rank(self) -> Rank { (severity(@worst), @worst_count, @alike_count) }
+pub fn Score.rank(self) -> Rank { (@worst.severity(), @worst_count, @alike_count) }
 
 // Scores are compared a figure at a time, in order.
 pub spec fn is_better(a: Score, b: Score) -> Bool {
@@ -57,8 +57,4 @@ spec fn lasts_longer(a: Confusion, b: Confusion) -> Bool {
     (:endless, _) => true
     (:steps(first), :steps(second)) => first > second
   }
-}
-
-fn severity(confusion: Confusion) -> Int {
-  if confusion is :steps(steps) { steps } else { Int.max_value() }
 }

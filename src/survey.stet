@@ -6,13 +6,10 @@
 // steps tells them apart. This is Moore's way of minimizing a state machine.
 part survey_rounds, survey_rules
 
+import ./confusion { Confusion }
 import ./grid { Cell, Direction }
 import ./score { Score }
 import ./walk { Walk, fits }
-
-// `steps(n)` says that every look-alike can be ruled out by some walk of n steps, and that one
-// can't by any shorter walk. So it's 0 for a place with no look-alike.
-pub type Confusion = steps(Size) | endless
 
 pub data Survey {
   confusion: Map<Cell, Confusion>,
@@ -63,7 +60,7 @@ fn worst_first(confusion: Map<Cell, Confusion>) -> List<Cell> {
   claim is_worst_first(confusion, result)
 
   var worst = confusion.keys().filter(cell => confusion[cell] != :steps(0))
-  worst.sort_by_int(cell => if confusion[cell] is :steps(steps) { -steps } else { Int.min_value() })
+  worst.sort_by_int(cell => -confusion[cell].severity())
   worst
 }
 
