@@ -67,6 +67,16 @@ spec fn is_accounted_for(best: [Suggestion], to_beat: Score, cell: Cell, its_sco
     })
 }
 
+spec fn is_full_of_better(best: [Suggestion], cell: Cell, its_score: Score) -> Bool {
+  best.size == 5 and every listed in best {
+    goes_before(listed.cell, listed.survey.score, cell, its_score)
+  }
+}
+
+spec fn is_listed_or_beaten(best: [Suggestion], cell: Cell, its_score: Score) -> Bool {
+  (any listed in best { listed.cell == cell }) or is_full_of_better(best, cell, its_score)
+}
+
 fn survey_of(level: Level) -> Survey { survey.of(describe.all_places(level)) }
 
 fn survey_with(level: Level, cell: Cell, feature: Feature) -> Survey {
@@ -112,6 +122,23 @@ pub fn Search.try_next_place(edit self) {
 }
 
 fn shortlist(edit best: List<Suggestion>, take suggestion: Suggestion) {
+  proved require best.size <= 5 and is_best_first(best)
+  proved require every listed in best { listed.cell != suggestion.cell }
+  claim best.size <= 5 and is_best_first(best)
+  claim every listed in best {
+    identical(listed, suggestion) or any earlier in old best { identical(listed, earlier) }
+  }
+
+  // Whatever is left out, new or not, is behind all of a full list.
+  claim is_listed_or_beaten(best, suggestion.cell, suggestion.survey.score)
+  claim every earlier in old best {
+    is_listed_or_beaten(best, earlier.cell, earlier.survey.score)
+  }
+
+  claim every cell: Cell, its_score: Score {
+    if is_full_of_better(old best, cell, its_score) { is_full_of_better(best, cell, its_score) }
+  }
+
   position = best.find_where(listed => suggestion.rank() < listed.rank()) else best.size
   best.insert(position, suggestion)
   best.truncate(max_listed)

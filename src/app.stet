@@ -38,13 +38,6 @@ fn Was.new(take walk: Walk, now: Walk) -> Was { Was { is_telling: is_telling(wal
 
 fn is_telling(was: Walk, now: Walk) -> Bool { not was.candidates.has_all(now.candidates.value) }
 
-// Takes the step that the real walk has just taken.
-fn Was.caught_up(take self, now: Walk) -> Was {
-  var walk = take @walk
-  walk.repeat(now.last())
-  Was.new(walk, now)
-}
-
 pub type App {
   pub readonly level: Frozen<Level>,
   pub readonly survey: Frozen<Survey>,
@@ -192,7 +185,11 @@ pub fn App.go(edit self, direction: Direction) {
     return @notice.add("Bump. The way {direction.name} is blocked.")
   }
 
-  if @was.take() is some(was) { @was = was.caught_up(@walk) }
+  if @was.take() is some(was) {
+    var was_walk = was.walk
+    was_walk.repeat(@walk.last())
+    @was = Was.new(was_walk, @walk)
+  }
 }
 
 // Shows that map, or hides it if it's the one that's showing.
@@ -412,6 +409,10 @@ fn App.walk_again(self, level: Level) -> (Walk, WalkChange) {
 
 // The app for a reloaded level, which ends with the unsaved landmarks, and the walk in it.
 fn App.carried_into(self, take level: Level, take walk: Walk, change: WalkChange) -> App {
+  proved require identical(walk.descriptions.value, describe.all_places(level))
+  proved require every cell: Cell { walk.descriptions.has(cell) == level.can_stand_at(cell) }
+  proved require level.landmarks.ends_with(@unsaved_landmarks())
+
   count = @shown().size
   replay: Replay? = if count < walk.steps.size { Replay { count, is_playing: false } } else { none }
   saved_count = level.landmarks.size - @unsaved_landmarks().size
