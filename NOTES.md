@@ -47,7 +47,7 @@ None.
 - A level with no look-alikes scores better than any other. While the map previews advice, the scores above it are still those of the level as it is.
 - If a full search finds nothing, or no places sound alike, a notice says so and there's no list to close. A search that's stopped always gives a list, and Enter does nothing if that's empty.
 - The advice takes the place of the walk's log and summary, and the confusion map stays showing afterward.
-- In a menu, only its numbers and Escape work. During a search or a list, only Escape and `q` do, and in a list Up, Down and Enter.
+- Apart from Ctrl-C, only a menu's numbers and Escape work in it. During a search or a list, only Escape and `q` do, and in a list Up, Down and Enter.
 - During a search, Alt and a key counts as Escape, since a terminal sends Escape and then that key in just the same way. If the key is `q` it also quits.
 
 ### Saving and reloading
