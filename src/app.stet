@@ -27,7 +27,7 @@ pub data Advice {
   selected: Size = 0,
 }
 
-// The same walk without the newest landmark. As on the screen, "was" always means without that.
+// The same walk without the newest landmark. `was_level` and `was_score` are its level and score.
 pub data Was {
   walk: Walk,
   // Whether it rules out any of the real walk's candidates. That's too slow to ask in every frame.
@@ -268,8 +268,7 @@ fn App.replay_hint(self) -> Text {
   "Press r to replay the walk{if @walk.steps.size == 1 { " once it has a step" } else { "" }}."
 }
 
-// The advice and the turn of the worst places are about the level as it is, so they can't outlast
-// it.
+// Advice and the order of the worst places hold only for the level as it is.
 fn App.prepare_to_change_level(edit self) {
   @advice = none
   @next_worst = 0
